@@ -1,0 +1,25 @@
+# Notes
+
+## Open questions about the spec
+1. **Who is credited when several stations hear one frame?** The spec says that a duplicate changes
+   nothing, that the order of frames doesn't matter, and that the station is kept. If a second
+   station's copy changed nothing, the first to upload would be credited, and order would matter. So
+   a duplicate is the same frame from the same station, heard at the same time. Another copy never
+   changes a value, but the credit goes to the station that heard it first, and then to the first
+   station by name.
+2. **Which value wins if two frames have the same reboot count and second, and disagree?** Neither
+   is newer. The value whose JSON text sorts first is kept, which is arbitrary, but depends on no
+   upload order and no ground clock.
+3. **Can a reboot count wrap, or be decoded wrongly?** The store trusts it. After a frame with a
+   count that's too high, its points ignore true frames until the count catches up, since the spec
+   forbids going back. The way out is to upload the good frames to a new store.
+
+## Rules that must always hold
+1. A late frame never replaces a newer value. Newer means a higher reboot count, or the same count
+   and more seconds, so a later boot wins even when its seconds are smaller.
+2. A newer frame always shows, with the station that heard it and when. It touches only the points
+   that it carries, of its own satellite.
+3. The same frames leave the same state, in any order and however they're split into uploads.
+4. A duplicate frame changes nothing.
+5. After a crash, the store has exactly what was confirmed. An upload that was cut off before it
+   was confirmed is there in full or not at all.

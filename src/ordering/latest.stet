@@ -1,0 +1,86 @@
+// The table of each telemetry point's latest reading.
+pub module
+
+import ./readings { Name, OnboardTime, Reading }
+
+pub data PointId { satellite: Name, point: Name }
+
+// A decoded beacon frame, as one station heard it.
+pub data Frame {
+  satellite: Name,
+  time: OnboardTime,
+  station: Name,
+  heard_at: Moment,
+  values: Map<Name, Text>,
+}
+
+// What this frame says about a point, if it carries that point.
+pub spec fn Frame.reading_of(self, id: PointId) -> Reading? {
+  if id.satellite != @satellite { return none }
+  value = @values.get(id.point) else return none
+  Reading { time: @time, value, station: @station, heard_at: @heard_at }
+}
+
+// The reading that a point ends up with.
+pub spec fn winner(stored: Reading?, offered: Reading?) -> Reading? {
+  was = stored else return offered
+  candidate = offered else return stored
+  if candidate.supersedes(was) { candidate } else { was }
+}
+
+// No point is dropped, or goes back to an earlier boot or an earlier second of the same boot. This
+// is written from the spec, and doesn't use `supersedes`.
+pub spec fn never_goes_back(before: Latest, after: Latest) -> Bool {
+  every id: PointId {
+    if before.readings.get(id) is some(was) {
+      after.readings.get(id) is some(now)
+        and now.time.reboots >= was.time.reboots
+        and (now.time.reboots > was.time.reboots or now.time.seconds >= was.time.seconds)
+    }
+  }
+}
+
+pub type Latest { pub readonly readings: Map<PointId, Reading> }
+  claim every method { never_goes_back(old self, self) }
+
+pub fn Latest.new() -> Latest {
+  claim result.readings.is_empty()
+
+  Latest { readings: Map() }
+}
+
+fn Latest.is_news(self, id: PointId, reading: Reading) -> Bool {
+  stored = @readings.get(id) else return true
+  reading.supersedes(stored)
+}
+
+fn Latest.offer(edit self, id: PointId, reading: Reading) {
+  claim @readings.get(id) == winner((old @readings).get(id), reading)
+  claim every other: PointId {
+    other == id or @readings.get(other) == (old @readings).get(other)
+  }
+
+  if @is_news(id, reading) { @readings[id] = reading }
+}
+
+pub fn Latest.apply(edit self, frame: Frame) {
+  claim every id: PointId {
+    @readings.get(id) == winner((old @readings).get(id), frame.reading_of(id))
+  }
+
+  for point, value in frame.values {
+    invariant every id: PointId {
+      @readings.get(id)
+        == if _rest.has(id.point) {
+          (old @readings).get(id)
+        } else {
+          winner((old @readings).get(id), frame.reading_of(id))
+        }
+    }
+
+    @offer(
+      PointId { satellite: frame.satellite, point },
+      Reading { time: frame.time, value, station: frame.station, heard_at: frame.heard_at },
+    )
+  }
+}

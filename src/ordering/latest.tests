@@ -1,0 +1,39 @@
+import ./readings { Count }
+
+fn frame(satellite: Name, reboots: Count, seconds: Count, values: List<(Name, Text)>) -> Frame {
+  Frame {
+    satellite,
+    time: OnboardTime { reboots, seconds },
+    station: "oslo",
+    heard_at: Moment.epoch(),
+    values: Map.of_pairs(values),
+  }
+}
+
+fn Latest.value(self, satellite: Name, point: Name) -> Text? {
+  @readings.get(PointId { satellite, point })?.value
+}
+
+test "a late frame only fills in the points that have nothing newer" {
+  var known = Latest.new()
+  known.apply(frame("cube", 2, 50, [("volts", "7.9")]))
+  known.apply(frame("cube", 1, 9_000, [("volts", "6.1"), ("amps", "0.2")]))
+  expect known.value("cube", "volts") == "7.9"
+  expect known.value("cube", "amps") == "0.2"
+}
+
+test "a frame from a later boot replaces the points that it carries, and no others" {
+  var known = Latest.new()
+  known.apply(frame("cube", 1, 9_000, [("volts", "6.1"), ("amps", "0.2")]))
+  known.apply(frame("cube", 2, 5, [("volts", "7.9")]))
+  expect known.value("cube", "volts") == "7.9"
+  expect known.value("cube", "amps") == "0.2"
+}
+
+test "each satellite has its own clock and its own points" {
+  var known = Latest.new()
+  known.apply(frame("cube", 9, 9, [("volts", "6.1")]))
+  known.apply(frame("dove", 1, 1, [("volts", "7.9")]))
+  expect known.value("cube", "volts") == "6.1"
+  expect known.value("dove", "volts") == "7.9"
+}

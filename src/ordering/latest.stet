@@ -84,3 +84,31 @@ pub fn Latest.apply(edit self, frame: Frame) {
     )
   }
 }
+
+// Has the same effect as applying all the frames that went into `other`.
+pub fn Latest.merge(edit self, other: Latest) {
+  claim every id: PointId {
+    @readings.get(id) == winner((old @readings).get(id), other.readings.get(id))
+  }
+
+  for id, reading in other.readings { @offer(id, reading) }
+}
+
+// Returns the part of `batch` that would change this table, which is all that has to be saved.
+pub fn Latest.news_in(self, batch: Latest) -> Latest {
+  claim every id: PointId {
+    result.readings.get(id)
+      == if winner(@readings.get(id), batch.readings.get(id)) == @readings.get(id) {
+        none
+      } else {
+        batch.readings.get(id)
+      }
+  }
+
+  var news = Latest.new()
+  for id, reading in batch.readings {
+    if @is_news(id, reading) { news.offer(id, reading) }
+  }
+
+  news
+}

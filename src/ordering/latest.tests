@@ -37,3 +37,17 @@ test "each satellite has its own clock and its own points" {
   expect known.value("cube", "volts") == "6.1"
   expect known.value("dove", "volts") == "7.9"
 }
+
+test "a batch's news leaves out what's late or already known" {
+  var known = Latest.new(), batch = Latest.new()
+  known.apply(frame("cube", 2, 50, [("volts", "7.9"), ("amps", "0.2")]))
+  batch.apply(frame("cube", 2, 50, [("volts", "7.9"), ("amps", "0.2")]))
+  expect known.news_in(batch).readings.is_empty()
+
+  batch.apply(frame("cube", 2, 60, [("amps", "0.3")]))
+  news = known.news_in(batch)
+  expect news.readings.keys() == [PointId { satellite: "cube", point: "amps" }]
+
+  known.merge(news)
+  expect known.readings == batch.readings
+}

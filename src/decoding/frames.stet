@@ -1,0 +1,42 @@
+// Reads a beacon frame from a line of JSON.
+pub module
+
+import json { Json }
+import ordering/latest { Frame }
+import ordering/readings { Count, Name, OnboardTime }
+
+pub data InvalidFrame { message: Text }
+
+// Other fields are skipped, since stations add their own, such as the signal's strength.
+data Line {
+  satellite: Name,
+  reboots: Count,
+  seconds: Count,
+  station: Name,
+  heard_at: Moment,
+  points: Map<Name, Value>?,
+}
+
+Line is Json
+
+type Value = json.RawJson where is_scalar(it.text()), "must be a number, a string, true or false"
+
+fn is_scalar(valid_json: Str) -> Bool {
+  valid_json.get(0) is some('"' | '-' | '0'..='9' | 't' | 'f')
+}
+
+pub fn decode(text: [u8]) -> Frame fails InvalidFrame {
+  line = json.decode<Line>(text) catch e {
+    subject = if e.path.is_empty() { "a frame" } else { e.path }
+    fail InvalidFrame { message: "{subject} {e.reason}" }
+  }
+
+  points = line.points else fail InvalidFrame { message: "points is needed" }
+  Frame {
+    satellite: line.satellite,
+    time: OnboardTime { reboots: line.reboots, seconds: line.seconds },
+    station: line.station,
+    heard_at: line.heard_at,
+    values: Map.of_pairs(points.map((point, value) => (point, value.json()))),
+  }
+}

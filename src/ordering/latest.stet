@@ -49,6 +49,8 @@ pub fn Latest.new() -> Latest {
   Latest { readings: Map() }
 }
 
+pub fn Latest.of(take readings: Map<PointId, Reading>) -> Latest { Latest { readings } }
+
 fn Latest.is_news(self, id: PointId, reading: Reading) -> Bool {
   stored = @readings.get(id) else return true
   reading.supersedes(stored)

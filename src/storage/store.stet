@@ -1,0 +1,50 @@
+// Keeps the table in a folder, as a write-ahead log.
+pub module
+
+import error
+import io
+import tasks
+import ordering/latest { Latest }
+import server/wal
+import ./records
+
+const log_name = "latest"
+
+// Saves the readings in `batch` that supersede the stored ones, and returns how many there were.
+// They go in one record, so a crash keeps all of them or none. It makes the store if there's none.
+pub fn save(folder: Path, batch: Latest) -> Size {
+  claim if succeeds { wal.wait_synced returned true }
+
+  io.make_folders(folder)
+  _turn = io.lock("{folder}/")
+  var known = Latest.new()
+  var log = wal.open_existing(folder, log_name, record => records.replay(edit known, record))
+  news = known.news_in(batch)
+
+  // A BlockingLog would be shorter, but it's never closed. Closing notes the log's length, without
+  // which damage to the last confirmed upload would pass for a torn write, and be dropped.
+  with wal.Wal = edit log {
+    if not news.readings.is_empty() { _ = wal.write(records.encode(news)) }
+    known.merge(news)
+    (is_durable, _) = tasks.race(() => wal.wait_synced(wal.last_seq()), () => run_writer(known))
+    if not is_durable { fail error.other("the disk didn't confirm the write") }
+  }
+
+  news.readings.size
+}
+
+// Syncs the log and makes its checkpoints until it's canceled, and then closes it.
+fn run_writer(known: Latest) {
+  wal.run_writer(checkpoint => {
+    checkpoint.put(records.encode(known))
+    true
+  }, records.is_readable)
+}
+
+// Returns the stored table. It only needs permission to read.
+pub fn load(folder: Path) -> Latest {
+  _turn = io.lock("{folder}/", shared: true)
+  var known = Latest.new()
+  wal.read(folder, log_name, record => records.replay(edit known, record))
+  known
+}

@@ -7,3 +7,5 @@ folder src/storage trusted
 // All that this program may access. If its code needs more, stet check says what to add.
 limits src/main.stet
   may read args
+  may edit $--store
+  only src/storage/ may use files except files.read

@@ -8,7 +8,7 @@ import ordering/latest { Latest }
 import server/wal
 import ./records
 
-const log_name = "latest"
+const log_name = "telemetry"
 
 // Saves the readings in `batch` that supersede the stored ones, and returns how many there were.
 // They go in one record, so a crash keeps all of them or none. It makes the store if there's none.

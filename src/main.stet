@@ -16,12 +16,13 @@ data Options {
 type Command =
   // save frames, one JSON object a line, from files or standard input
   | upload(file: List<cli.FileOrDash>)
-  | latest  // print the latest values
+  | latest(satellite: Text?, point: List<Text>)  // print the latest values, or just those named
 
 Options is cli.Cli { store as "-s --store FOLDER", command as "COMMAND" }
 
 table Problem      | exit_code: u8 {
   invalid_frame    | 1
+  never_heard      | 1
   unreadable_input | 2
   store_failed     | 3
   output_lost      | 4
@@ -68,19 +69,23 @@ fn upload(folder: Path, files: [cli.FileOrDash]) -> Text {
   "confirmed {frame_count.with_noun("frame", "frames")}, {updated.with_noun("point", "points")} updated\n"
 }
 
-fn query(folder: Path) -> Text {
+fn query(folder: Path, satellite: Text?, points: [Text]) -> Text {
   known = store.load(folder) catch e {
     fail Failure { problem: :store_failed, message: "can't read the store: {e}" }
   }
 
-  report.format(known)
+  ids = report.select(known, satellite, points) catch e {
+    fail Failure { problem: :never_heard, message: "no frame has been uploaded for {e.subject}" }
+  }
+
+  report.format(known, ids)
 }
 
 fn run(options: Options) {
   folder = options.store.path()
   output = match options.command {
     :upload(files) => upload(folder, files)
-    :latest => query(folder)
+    :latest(satellite, points) => query(folder, satellite, points)
   }
 
   io.write_stdout(output) catch e {

@@ -109,3 +109,27 @@ test "lost output is reported" with scenarios {
     expect process.wait_for_exit(1m) == 4
   })
 }
+
+test "a query can name a satellite, and some of its points" with scenarios {
+  with_tool(() => {
+    _ = send(
+      frame(3, 9, `"volts":7.9,"amps":0.2,"mode":1`)
+        + frame(1, 5, `"volts":6.1,"spin":4`, satellite: "arc")
+    )
+    expect rows("arc") == [
+      "arc spin 4 1 5 oslo 2027-01-07T08:00:00.000Z",
+      "arc volts 6.1 1 5 oslo 2027-01-07T08:00:00.000Z",
+    ]
+    expect rows("cube volts amps") == [
+      "cube amps 0.2 3 9 oslo 2027-01-07T08:00:00.000Z",
+      "cube volts 7.9 3 9 oslo 2027-01-07T08:00:00.000Z",
+    ]
+
+    expect run_command("-s store latest dove")
+      == CommandResult { exit_code: 1, stderr: "beacon: no frame has been uploaded for dove\n" }
+    expect run_command("-s store latest cube volts spin") == CommandResult {
+      exit_code: 1,
+      stderr: "beacon: no frame has been uploaded for spin of cube\n",
+    }
+  })
+}

@@ -1,18 +1,32 @@
 // Answers an operator's query from the table.
 import unicode
-import ordering/latest { Latest }
+import ordering/latest { Latest, PointId }
 
 const headings: List<Text> = [
   "SATELLITE", "POINT", "VALUE", "REBOOTS", "SECONDS", "STATION", "HEARD AT",
 ]
 
+pub data NeverHeard { subject: Text }
+
+// Returns the points that a query asks for. With no `points` that's all of the satellite's, and
+// with no satellite it's everything.
+pub fn select(known: Latest, satellite: Text?, points: [Text]) -> List<PointId> {
+  name = satellite else return known.readings.keys()
+  ids = known.readings.keys().filter(id => id.satellite == name)
+  if ids.is_empty() { fail NeverHeard { subject: name } }
+
+  for point in points {
+    if not ids.any(id => id.point == point) { fail NeverHeard { subject: "{point} of {name}" } }
+  }
+
+  ids.filter(id => points.is_empty() or points.has(id.point))
+}
+
 // The rows are sorted, because the table's own order shows which frames arrived first.
-pub fn format(known: Latest) -> Text {
+pub fn format(known: Latest, ids: [PointId]) -> Text {
   var rows: List<List<Text>> = [headings]
-  for entry in known.readings.entry_list()
-      .sorted_by(entry => (entry.key.satellite[..], entry.key.point[..])) {
-    id = entry.key
-    reading = entry.value
+  for id in ids.sorted_by(id => (id.satellite[..], id.point[..])) {
+    reading = known.readings[id]
     rows.push([
       id.satellite,
       id.point,

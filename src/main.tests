@@ -133,3 +133,63 @@ test "a query can name a satellite, and some of its points" with scenarios {
     }
   })
 }
+
+// Generated frames have few distinct values, so that ties and duplicates are common.
+type Small = Int where 0 <= it <= 2
+
+data Heard {
+  satellite: Bool,
+  reboots: Small,
+  seconds: Small,
+  station: Small,
+  hour: Small,
+  amps: Small?,
+  volts: Small?,
+}
+
+fn Heard.line(self) -> Text {
+  var points = List<Text>()
+  if @volts is some(volts) { points.push("\"volts\":{volts}") }
+  if @amps is some(amps) { points.push("\"amps\":{amps}") }
+  frame(@reboots, @seconds, points.join(","), "s{@station}", @hour, "{@satellite}")
+}
+
+// Works out a query's rows from the spec and NOTES.md, by sorting all that was ever heard.
+fn model_rows(history: [Heard]) -> List<Text> {
+  var expected = List<Text>()
+  for satellite in [false, true] {
+    for point in ["amps", "volts"] {
+      var candidates = List<(Int, Int, Int, Int, Int)>()
+      for heard in history.filter(heard => heard.satellite == satellite) {
+        value = (if point == "amps" { heard.amps } else { heard.volts }) else continue
+        candidates.push((-heard.reboots, -heard.seconds, value, heard.hour, heard.station))
+      }
+
+      (reboots, seconds, value, hour, station) = candidates.min() else continue
+      expected.push(
+        "{satellite} {point} {value} {-reboots} {-seconds} s{station} 2027-01-07T0{hour}:00:00.000Z"
+      )
+    }
+  }
+
+  expected
+}
+
+type Uploads = List<List<Heard>> where it.size <= 6
+
+test "any uploads match a model, and so do their frames reversed or sent again" (uploads: Uploads)
+    with scenarios {
+  with_tool(() => {
+    var history = List<Heard>()
+    for batch in uploads {
+      expect send(batch.map(heard => heard.line()).join("")).exit_code == 0
+      history.extend(batch)
+      expect rows() == model_rows(history)
+    }
+
+    reversed = history.reversed().map(heard => heard.line()).join("")
+    expect send(reversed).stdout.ends_with(", 0 points updated\n")
+    expect run_command("-s other upload", input: reversed).exit_code == 0
+    expect run_command("-s other latest") == run_command("-s store latest")
+  })
+}

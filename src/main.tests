@@ -1,5 +1,8 @@
 // These tests run the real main on a simulated machine.
-import server/scenarios { CommandResult, run_command, start_command, write_file }
+import server/scenarios {
+  CommandResult, check_all_or_nothing, check_concurrent, power_loss, run_command, start_command,
+  write_file,
+}
 
 // The log says this when an upload makes the store, which gives away a mistyped folder.
 const new_store_notice =
@@ -191,5 +194,63 @@ test "any uploads match a model, and so do their frames reversed or sent again" 
     expect send(reversed).stdout.ends_with(", 0 points updated\n")
     expect run_command("-s other upload", input: reversed).exit_code == 0
     expect run_command("-s other latest") == run_command("-s store latest")
+  })
+}
+
+// Two passes, each of which has news for the store and for the other.
+fn write_passes() {
+  write_file("first", frame(1, 50, `"volts":7.1,"amps":0.1`) + frame(2, 5, `"mode":"safe"`))
+  write_file("second", frame(2, 1, `"volts":7.2,"mode":"boot"`) + frame(1, 9, `"spin":3`))
+}
+
+// The log notes its length here after the data is safe. If that write fails, an earlier and shorter
+// length stays, which loses nothing.
+const length_note = "store/telemetry.end"
+
+test "whatever fails, an upload is whole or absent, and a confirmed one lasts" with scenarios {
+  with_tool(() => {
+    write_passes()
+    expect run_command("-s store upload first").exit_code == 0
+    check_all_or_nothing("-s store upload second", reads: ["-s store latest"], ignored_files: [
+      length_note,
+    ])
+  })
+}
+
+test "whatever fails in the upload that makes the store, it can be run again" with scenarios {
+  with_tool(() => {
+    write_passes()
+    simulate(() => _ = run_command("-s store upload first"))
+    expect run_command("-s store upload first").exit_code == 0
+    power_loss()
+    expect rows().map(row => row.words().get(2)) == ["0.1", `"safe"`, "7.1"]
+  })
+}
+
+test "what a query has shown survives a power loss, even if its upload was cut off" with scenarios {
+  with_tool(() => {
+    write_passes()
+    expect run_command("-s store upload first").exit_code == 0
+    simulate(() => _ = run_command("-s store upload second"))
+    shown = rows()
+    power_loss()
+    expect rows() == shown
+  })
+}
+
+table Concurrent | arguments: Str {
+  upload_first   | "-s store upload first"
+  upload_second  | "-s store upload second"
+  query          | "-s store latest"
+}
+
+test "two commands at once act as if one ran after the other" with scenarios {
+  set_time_limit(120s)
+  first = each(Concurrent.all)
+  second = each(Concurrent.all)
+  with_tool(() => {
+    write_passes()
+    _ = send(frame(1, 1, `"volts":7.0`))
+    check_concurrent(first.arguments, second.arguments, reads: ["-s store latest"])
   })
 }

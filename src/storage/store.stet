@@ -44,6 +44,11 @@ fn run_writer(known: Latest) {
 // Returns the stored table. It only needs permission to read.
 pub fn load(folder: Path) -> Latest {
   _turn = io.lock("{folder}/", shared: true)
+
+  // An upload that was killed may have left a record that isn't on the disk yet. Without this, an
+  // operator could be shown a value, and then an older one after a power loss.
+  for number in 0..=1 { io.sync("{folder}/{log_name}.{number}") }
+
   var known = Latest.new()
   wal.read(folder, log_name, record => records.replay(edit known, record))
   known

@@ -12,13 +12,15 @@ const log_name = "telemetry"
 
 // Saves the readings in `batch` that supersede the stored ones, and returns how many there were.
 // They go in one record, so a crash keeps all of them or none. It makes the store if there's none.
-pub fn save(folder: Path, batch: Latest) -> Size {
+// A checkpoint replaces the log once that has grown by `checkpoint_bytes`.
+pub fn save(folder: Path, batch: Latest, checkpoint_bytes: Size = 4 << 20) -> Size {
   claim if succeeds { wal.wait_synced returned true }
 
   io.make_folders(folder)
   _turn = io.lock("{folder}/")
   var known = Latest.new()
   var log = wal.open_existing(folder, log_name, record => records.replay(edit known, record))
+  log.set_checkpoint_size(checkpoint_bytes)
   news = known.news_in(batch)
 
   // A BlockingLog would be shorter, but it's never closed. Closing notes the log's length, without
@@ -26,11 +28,21 @@ pub fn save(folder: Path, batch: Latest) -> Size {
   with wal.Wal = edit log {
     if not news.readings.is_empty() { _ = wal.write(records.encode(news)) }
     known.merge(news)
-    (is_durable, _) = tasks.race(() => wal.wait_synced(wal.last_seq()), () => run_writer(known))
+    (is_durable, _) = tasks.race(() => sync_and_checkpoint(), () => run_writer(known))
     if not is_durable { fail error.other("the disk didn't confirm the write") }
   }
 
   news.readings.size
+}
+
+// Returns whether the whole log is on the disk. That includes the records that were replayed, since
+// an upload with no news is confirmed on the strength of those.
+fn sync_and_checkpoint() -> Bool {
+  if not wal.wait_synced(wal.last_seq()) { return false }
+
+  // If this fails, the library says so, the log stays in use, and the next upload tries again.
+  if wal.is_checkpoint_due() { _ = wal.checkpoint_now() }
+  true
 }
 
 // Syncs the log and makes its checkpoints until it's canceled, and then closes it.

@@ -1,8 +1,7 @@
 import system { FakeDisk }
 import ordering/latest { Frame, PointId }
 import ordering/readings { Count, Name, OnboardTime }
-
-with Fs, Disk, FileInfo, FileControl = FakeDisk.new()
+import server/scenarios { check_all_or_nothing, check_concurrent, run_command }
 
 fn batch(seconds: Count, point: Name, value: Str) -> Latest {
   var table = Latest.new()
@@ -17,7 +16,8 @@ fn batch(seconds: Count, point: Name, value: Str) -> Latest {
   table
 }
 
-test "what's saved is loaded, and only news is saved" {
+test "what's saved is loaded, and only news is saved"
+    with Fs, Disk, FileInfo, FileControl = FakeDisk.new() {
   expect save("store", batch(5, "volts", "7.9")) == 1
   expect save("store", batch(5, "volts", "7.9")) == 0
   expect save("store", batch(4, "volts", "6.1")) == 0
@@ -27,10 +27,60 @@ test "what's saved is loaded, and only news is saved" {
   expect load("store").readings == batch(6, "volts", "8.0").readings
 }
 
-test "damage to a confirmed upload is reported, even if it was the last" {
+test "damage to a confirmed upload is reported, even if it was the last"
+    with Fs, Disk, FileInfo, FileControl = FakeDisk.new() {
   _ = save("store", batch(5, "volts", "7.9"))
   _ = save("store", batch(6, "volts", "8.125"))
   for name, edit contents in Fs.files { contents = contents.replace("8.125", "8.126") }
   expect load("store") fails error.Error { cause: :damaged, .. }
   expect save("store", batch(7, "volts", "7.7")) fails error.Error { cause: :damaged, .. }
+}
+
+test "checkpoints keep the log small, and keep points that haven't changed since"
+    with Fs, Disk, FileInfo, FileControl = FakeDisk.new() {
+  var expected = batch(0, "mode", "1")
+  _ = save("store", expected)
+  for seconds in 1..=100 {
+    _ = save("store", batch(seconds, "volts", "7.9"), checkpoint_bytes: 500)
+  }
+
+  expected.merge(batch(100, "volts", "7.9"))
+  expect load("store").readings == expected.readings
+  expect Fs.files.values().sum(contents => contents.size) < 2_000
+}
+
+// With no arguments, this prints the store. With a point's name, it saves a reading that's long
+// enough to make a checkpoint due.
+fn checkpointing_tool() -> u8 {
+  {
+    if Env.args().first() is some(point) {
+      _ = save("store", batch(1, "{point}", "1".repeat(1_000)), checkpoint_bytes: 1)
+    } else {
+      Console.print("{load("store").readings.keys().map(id => id.point).sorted()}")
+    }
+  } catch e {
+    return io.report(1, "{e}")
+  }
+
+  0
+}
+
+test "whatever fails during a checkpoint, nothing that was confirmed is lost" with scenarios {
+  scenarios.run(checkpointing_tool, autostart: false, () => {
+    expect run_command("mode").exit_code == 0
+
+    // Which of the log's files holds the table depends on whether the checkpoint was finished.
+    check_all_or_nothing("volts", reads: [""], ignored_files: [
+      "store/telemetry.0", "store/telemetry.1", "store/telemetry.end",
+    ])
+  })
+}
+
+test "a checkpoint doesn't disturb a query or another upload" with scenarios {
+  set_time_limit(120s)
+  (first, second) = each(("volts", ""), ("", "volts"), ("volts", "amps"))
+  scenarios.run(checkpointing_tool, autostart: false, () => {
+    expect run_command("mode").exit_code == 0
+    check_concurrent(first, second, reads: [""])
+  })
 }

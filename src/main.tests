@@ -1,7 +1,7 @@
 // These tests run the real main on a simulated machine.
 import server/scenarios {
-  CommandResult, check_all_or_nothing, check_concurrent, power_loss, run_command, start_command,
-  write_file,
+  CommandResult, check_all_or_nothing, check_concurrent, power_loss, run_command, set_disk_fault,
+  start_command, write_file,
 }
 
 // The log says this when an upload makes the store, which gives away a mistyped folder.
@@ -252,5 +252,19 @@ test "two commands at once act as if one ran after the other" with scenarios {
     write_passes()
     _ = send(frame(1, 1, `"volts":7.0`))
     check_concurrent(first.arguments, second.arguments, reads: ["-s store latest"])
+  })
+}
+
+test "on a full disk an upload isn't confirmed, and queries are still answered" with scenarios {
+  with_tool(() => {
+    _ = send(frame(1, 1, `"volts":7.0`))
+    set_disk_fault(:full)
+    refused = send(frame(1, 2, `"volts":7.1`))
+    expect refused.exit_code == 3 and refused.stdout == ""
+    expect refused.stderr.contains("beacon: the upload isn't confirmed: ")
+    expect rows() == ["cube volts 7.0 1 1 oslo 2027-01-07T08:00:00.000Z"]
+
+    set_disk_fault(:ok)
+    expect send(frame(1, 2, `"volts":7.1`)).stdout == "confirmed 1 frame, 1 point updated\n"
   })
 }

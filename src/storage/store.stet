@@ -14,7 +14,10 @@ const log_name = "telemetry"
 // They go in one record, so a crash keeps all of them or none. It makes the store if there's none.
 // A checkpoint replaces the log once that has grown by `checkpoint_bytes`.
 pub fn save(folder: Path, batch: Latest, checkpoint_bytes: Size = 4 << 20) -> Size {
+  // It only succeeds once the news has been written, and the log has then been synced.
   claim if succeeds { wal.wait_synced returned true }
+  claim if succeeds and result > 0 { wal.write returned _ }
+  claim before wal.write(_) { wal.wait_synced never called }
 
   io.make_folders(folder)
   _turn = io.lock("{folder}/")
@@ -40,7 +43,8 @@ pub fn save(folder: Path, batch: Latest, checkpoint_bytes: Size = 4 << 20) -> Si
 fn sync_and_checkpoint() -> Bool {
   if not wal.wait_synced(wal.last_seq()) { return false }
 
-  // If this fails, the library says so, the log stays in use, and the next upload tries again.
+  // The writer would abandon a checkpoint when it's canceled, so wait for one. If that fails, the
+  // upload is still safe in the log, and a later one tries again.
   if wal.is_checkpoint_due() { _ = wal.checkpoint_now() }
   true
 }

@@ -23,3 +23,17 @@
 4. A duplicate frame changes nothing.
 5. After a crash, the store has exactly what was confirmed. An upload that was cut off before it
    was confirmed is there in full or not at all.
+
+## Other rules
+- `reboots` and `seconds` are whole numbers from 0 up. A fraction of a second is refused.
+- `heard_at` is RFC 3339 with a time zone. It's kept to the microsecond, and shown in UTC.
+- Names can't be empty, and are compared exactly, so `Cube` and `cube` are two satellites.
+- A value is kept as it was written, so `7.9` and `7.90` differ. A point's kind of value may change.
+- A null value, or a point that's named twice in a frame, is refused. Leave out a point with no value.
+- Blank lines and a frame's unknown fields are skipped.
+- An upload stops at its first invalid frame, and names the file and the line.
+- A point counts as updated if anything about it changed, even just the station that's credited.
+- Only the latest readings are kept. There's no history, and no way to remove a point.
+- A query's rows are sorted by satellite and point. Control characters are shown as U+FFFD.
+- A query that names anything unknown prints no rows.
+- The store's files start out private to the user who made them. A query only needs to read them.

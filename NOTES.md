@@ -23,6 +23,7 @@
 4. A duplicate frame changes nothing.
 5. After a crash, the store has exactly what was confirmed. An upload that was cut off before it
    was confirmed is there in full or not at all.
+6. A stream of queries can't keep an upload waiting, nor a stream of uploads a query.
 
 ## Other rules
 - `reboots` and `seconds` are whole numbers from 0 up. A fraction of a second is refused.
@@ -37,3 +38,6 @@
 - A query's rows are sorted by satellite and point. Control characters are shown as U+FFFD.
 - A query that names anything unknown prints no rows.
 - The store's files start out private to the user who made them. A query only needs to read them.
+- An upload makes an empty folder, gate, in the store. Queries need to read that too.
+- There's no time limit on a turn. A command that's suspended in its turn holds up the uploads, and
+  the queries behind them, until it's resumed or killed.

@@ -1,7 +1,7 @@
 // These tests run the real main on a simulated machine.
 import server/scenarios {
-  CommandResult, check_all_or_nothing, check_concurrent, power_loss, run_command, set_disk_fault,
-  start_command, write_file,
+  CommandResult, check_all_or_nothing, check_concurrent, main_host, power_loss, run_command,
+  set_disk_fault, start_command, wait, write_file,
 }
 
 // The log says this when an upload makes the store, which gives away a mistyped folder.
@@ -252,6 +252,27 @@ test "two commands at once act as if one ran after the other" with scenarios {
     write_passes()
     _ = send(frame(1, 1, `"volts":7.0`))
     check_concurrent(first.arguments, second.arguments, reads: ["-s store latest"])
+  })
+}
+
+test "queries run side by side, but don't overtake an upload that's waiting" with scenarios {
+  with_tool(() => {
+    _ = send(frame(1, 1, `"volts":7.0`))
+    write_file("pass", frame(1, 2, `"volts":7.1`))
+    (uploading, late_query) = main_host().run_function(() => {
+      _slow_query = io.lock("store/", shared: true) catch e { panic("{e}") }
+      expect rows() == ["cube volts 7.0 1 1 oslo 2027-01-07T08:00:00.000Z"]
+
+      first = start_command("-s store upload pass")
+      wait(1s)
+      second = start_command("-s store latest")
+      wait(1s)
+      expect first.exit_code() is none and second.exit_code() is none
+      (first, second)
+    })
+
+    expect uploading.wait_for_exit(1s) == 0 and late_query.wait_for_exit(1s) == 0
+    expect late_query.stdout().contains(" 7.1 ")
   })
 }
 

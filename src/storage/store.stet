@@ -7,6 +7,7 @@ import tasks
 import ordering/latest { Latest }
 import server/wal
 import ./records
+import ./turns
 
 const log_name = "telemetry"
 
@@ -20,7 +21,7 @@ pub fn save(folder: Path, batch: Latest, checkpoint_bytes: Size = 4 << 20) -> Si
   claim before wal.write(_) { wal.wait_synced never called }
 
   io.make_folders(folder)
-  _turn = io.lock("{folder}/")
+  _turn = turns.wait_to_write(folder)
   var known = Latest.new()
   var log = wal.open_existing(folder, log_name, record => records.replay(edit known, record))
   log.set_checkpoint_size(checkpoint_bytes)
@@ -59,7 +60,7 @@ fn run_writer(known: Latest) {
 
 // Returns the stored table. It only needs permission to read.
 pub fn load(folder: Path) -> Latest {
-  _turn = io.lock("{folder}/", shared: true)
+  _turn = turns.wait_to_read(folder)
 
   // An upload that was killed may have left a record that isn't on the disk yet. Without this, an
   // operator could be shown a value, and then an older one after a power loss.

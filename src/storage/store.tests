@@ -27,6 +27,17 @@ test "what's saved is loaded, and only news is saved"
   expect load("store").readings == batch(6, "volts", "8.0").readings
 }
 
+test "a store with no gate is read, and the next upload gives it one"
+    with Fs, Disk, FileInfo, FileControl = FakeDisk.new() {
+  _ = save("store", batch(5, "volts", "7.9"))
+  io.remove("store/gate")
+  expect load("store").readings == batch(5, "volts", "7.9").readings
+  expect not io.exists("store/gate")
+
+  expect save("store", batch(6, "volts", "8.0")) == 1
+  expect io.exists("store/gate")
+}
+
 test "damage to a confirmed upload is reported, even if it was the last"
     with Fs, Disk, FileInfo, FileControl = FakeDisk.new() {
   _ = save("store", batch(5, "volts", "7.9"))

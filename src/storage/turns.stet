@@ -1,0 +1,37 @@
+// Lets commands take turns at a store. Queries share a lock on its folder, and an upload has that
+// lock to itself.
+//
+// The system doesn't serve waiters in order, so overlapping queries could keep an upload out for
+// good. So a command first locks a gate, and holds that only while it waits for the folder. A
+// waiting upload then keeps new queries back, and waiting queries keep the next upload back.
+import io
+import tasks
+
+// It's an empty folder, since locking a file takes permission to write.
+fn gate(folder: Path) -> Path { "{folder}/gate/" }
+
+// Every waiter tries equally often. `io.lock`'s own wait slows down, which would favor newcomers.
+fn wait_for_gate(folder: Path, shared: Bool) -> io.Lock {
+  loop {
+    return io.lock(gate(folder), wait: 0s, shared: shared) catch io.Error { reason: :busy, .. } {
+      if tasks.sleep(10ms) is not :woke { fail io.error(gate(folder), :canceled) }
+      continue
+    }
+  }
+}
+
+// The folder has to exist.
+internal fn wait_to_write(folder: Path) -> io.Lock {
+  io.make_folders(gate(folder), durable: false)
+  _place = wait_for_gate(folder, shared: false)
+  io.lock("{folder}/")
+}
+
+internal fn wait_to_read(folder: Path) -> io.Lock {
+  // If there's no gate then no upload is waiting, since it would have made one.
+  _place: io.Lock? = wait_for_gate(folder, shared: true) catch io.Error { reason: :missing, .. } {
+    none
+  }
+
+  io.lock("{folder}/", shared: true)
+}

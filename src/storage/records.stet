@@ -1,19 +1,36 @@
 // The log's one kind of record. An upload's record holds the readings that it changed, and a
 // checkpoint's holds them all, so both are replayed in the same way.
 import bytes { Bytes }
-import ordering/latest { Latest, PointId }
+import ordering/latest { Latest, PointId, winner }
 import ordering/readings { Reading }
 
 data Record { readings: Map<PointId, Reading> }
 
 Record is Bytes { is_saved = true }
 
-internal fn encode(table: Latest) -> List<u8> { bytes.encode(Record { readings: table.readings }) }
+// Whether `encoded` reads back as exactly this table.
+internal spec fn is_record_of(encoded: [u8], table: Latest) -> Bool {
+  bytes.try_decode<Record>(encoded) is some(record) and record.readings == table.readings
+}
+
+internal fn encode(table: Latest) -> List<u8> {
+  claim is_record_of(result, table)
+
+  bytes.encode(Record { readings: table.readings })
+}
 
 internal fn is_readable(encoded: [u8]) -> Bool { bytes.try_decode<Record>(encoded) is not none }
 
-// Returns false if the record can't be read.
+// Returns false if the record can't be read, which makes the log report damage.
 internal fn replay(edit known: Latest, encoded: [u8]) -> Bool {
+  // No record is skipped, in whole or in part. And a checkpoint's check passes the same records.
+  claim result == is_readable(encoded)
+  claim if result {
+    bytes.try_decode<Record>(encoded) is some(record) and every id: PointId {
+      known.readings.get(id) == winner((old known).readings.get(id), record.readings.get(id))
+    }
+  }
+
   record = bytes.try_decode<Record>(encoded) else return false
   known.merge(Latest.of(record.readings))
   true

@@ -16,6 +16,11 @@ fn batch(seconds: Count, point: Name, value: Str) -> Latest {
   table
 }
 
+// Each checkpoint moves the log to the other of its two files.
+fn file_in_use(files: Map<Text, List<u8>>) -> Text {
+  if files["store/telemetry.0"].contains("cube") { "telemetry.0" } else { "telemetry.1" }
+}
+
 test "what's saved is loaded, and only news is saved"
     with Fs, Disk, FileInfo, FileControl = FakeDisk.new() {
   expect save("store", batch(5, "volts", "7.9")) == 1
@@ -44,6 +49,27 @@ test "damage to a confirmed upload is reported, even if it was the last"
   _ = save("store", batch(6, "volts", "8.125"))
   for name, edit contents in Fs.files { contents = contents.replace("8.125", "8.126") }
   expect load("store") fails error.Error { cause: :damaged, .. }
+  expect save("store", batch(7, "volts", "7.7")) fails error.Error { cause: :damaged, .. }
+}
+
+// The log's checksums pass such a record, as they would one that a later version wrote.
+test "a record that can't be read is reported, and isn't skipped"
+    with Fs, Disk, FileInfo, FileControl = FakeDisk.new() {
+  _ = save("store", batch(5, "volts", "7.9"))
+  whole = records.encode(batch(6, "volts", "8.0"))
+  var log = wal.open_blocking("store", log_name, _ => true)
+  log.append(each(concat(["not a record"]), copy whole[..whole.size - 1], concat([whole, "?"])))
+  wal.ended(log)
+
+  expect load("store") fails error.Error { cause: :damaged, .. }
+  expect save("store", batch(7, "volts", "7.7")) fails error.Error { cause: :damaged, .. }
+}
+
+test "a store that has lost a file of its log isn't taken for an empty one"
+    with Fs, Disk, FileInfo, FileControl = FakeDisk.new() {
+  _ = save("store", batch(5, "volts", "1".repeat(1_000)), checkpoint_bytes: each(1, 1_000_000))
+  io.remove("store/{file_in_use(Fs.files)}")
+  expect load("store") fails error.Error(_)
   expect save("store", batch(7, "volts", "7.7")) fails error.Error { cause: :damaged, .. }
 }
 

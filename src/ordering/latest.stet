@@ -28,6 +28,9 @@ pub spec fn winner(stored: Reading?, offered: Reading?) -> Reading? {
   if candidate.supersedes(was) { candidate } else { was }
 }
 
+// Whether `kept` is the reading that was offered, or one that supersedes it.
+pub spec fn covers(kept: Reading?, offered: Reading?) -> Bool { winner(kept, offered) == kept }
+
 // No point is dropped, or goes back to an earlier boot or an earlier second of the same boot. This
 // is written from the spec, and doesn't use `supersedes`.
 pub spec fn never_goes_back(before: Latest, after: Latest) -> Bool {

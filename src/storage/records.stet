@@ -8,13 +8,15 @@ data Record { readings: Map<PointId, Reading> }
 
 Record is Bytes { is_saved = true }
 
-// Whether `encoded` reads back as exactly this table.
-internal spec fn is_record_of(encoded: [u8], table: Latest) -> Bool {
-  bytes.try_decode<Record>(encoded) is some(record) and record.readings == table.readings
+// Whether these bytes are a record that has this reading for the point, or none if it's left out.
+internal spec fn says(encoded: [u8], id: PointId, reading: Reading?) -> Bool {
+  any record: Record {
+    bytes.spells(encoded, record) and record.readings.get(id) == reading
+  }
 }
 
 internal fn encode(table: Latest) -> List<u8> {
-  claim is_record_of(result, table)
+  claim every id: PointId { says(result, id, table.readings.get(id)) }
 
   bytes.encode(Record { readings: table.readings })
 }
@@ -25,6 +27,12 @@ internal fn is_readable(encoded: [u8]) -> Bool { bytes.try_decode<Record>(encode
 internal fn replay(edit known: Latest, encoded: [u8]) -> Bool {
   // No record is skipped, in whole or in part. And a checkpoint's check passes the same records.
   claim result == is_readable(encoded)
+  claim every id: PointId, reading: Reading? {
+    if says(encoded, id, reading) {
+      result and known.readings.get(id) == winner((old known).readings.get(id), reading)
+    }
+  }
+
   claim if result {
     bytes.try_decode<Record>(encoded) is some(record) and every id: PointId {
       known.readings.get(id) == winner((old known).readings.get(id), record.readings.get(id))

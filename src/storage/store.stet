@@ -4,12 +4,27 @@ pub module
 import error
 import io
 import tasks
-import ordering/latest { Latest }
+import ordering/latest { Latest, PointId, covers, winner }
 import server/wal
 import ./records
 import ./turns
 
 const log_name = "telemetry"
+
+fn log_file(folder: Path, number: Int) -> Path { "{folder}/{log_name}.{number}" }
+
+// Replays the log into `known`, and makes the log if there's none.
+fn open_log(folder: Path, edit known: Latest) -> wal.Writer {
+  wal.open_existing(folder, log_name, record => records.replay(edit known, record))
+}
+
+// Whether a record has each reading in `batch` that supersedes the stored one, and nothing else.
+spec fn is_news_record(record: [u8], stored: Latest, batch: Latest) -> Bool {
+  every id: PointId {
+    offered = batch.readings.get(id)
+    records.says(record, id, if covers(stored.readings.get(id), offered) { none } else { offered })
+  }
+}
 
 // Saves the readings in `batch` that supersede the stored ones, and returns how many there were.
 // They go in one record, so a crash keeps all of them or none. It makes the store if there's none.
@@ -18,12 +33,38 @@ pub fn save(folder: Path, batch: Latest, checkpoint_bytes: Size = 4 << 20) -> Si
   // It only succeeds once the news has been written, and the log has then been synced.
   claim if succeeds { wal.wait_synced returned true }
   claim if succeeds and result > 0 { wal.write returned _ }
-  claim before wal.write(_) { wal.wait_synced never called }
+  claim before wal.write(_) { wal.wait_synced never called and wal.last_seq never called }
+  claim before wal.wait_synced(seq) { wal.last_seq returned seq }
+
+  // What's stored is read once, after the wait for a turn.
+  claim open_log.calls.size <= 1
+  claim before open_log(_, into) { into.readings.is_empty() and turns.wait_to_write returned _ }
+
+  // It writes one record, which is exactly the news, unless there's no news.
+  claim wal.write.calls.size <= 1
+  claim before wal.write(record) {
+    any open_log(_, stored) returned _ { is_news_record(record, stored, batch) }
+  }
+
+  claim if succeeds {
+    wal.write returned _ or any open_log(_, stored) returned _ {
+      every id: PointId { covers(stored.readings.get(id), batch.readings.get(id)) }
+    }
+  }
+
+  // A checkpoint takes the place of the whole log, so it has all that was stored, and the news.
+  claim before wal.Checkpoint.put(_, record) {
+    any open_log(_, stored) returned _ {
+      every id: PointId {
+        records.says(record, id, winner(stored.readings.get(id), batch.readings.get(id)))
+      }
+    }
+  }
 
   io.make_folders(folder)
   _turn = turns.wait_to_write(folder)
   var known = Latest.new()
-  var log = wal.open_existing(folder, log_name, record => records.replay(edit known, record))
+  var log = open_log(folder, edit known)
   log.set_checkpoint_size(checkpoint_bytes)
   news = known.news_in(batch)
 
@@ -53,6 +94,8 @@ fn sync_and_checkpoint() -> Bool {
 // Syncs the log and makes its checkpoints until it's canceled, and then closes it.
 fn run_writer(known: Latest) {
   wal.run_writer(checkpoint => {
+    claim wal.Checkpoint.put called
+
     checkpoint.put(records.encode(known))
     true
   }, records.is_readable)
@@ -60,11 +103,18 @@ fn run_writer(known: Latest) {
 
 // Returns the stored table. It only needs permission to read.
 pub fn load(folder: Path) -> Latest {
+  // Either file may be the one in use, so both are synced before anything is read.
+  claim before wal.read(_, _, _) {
+    every number in 0..=1 {
+      any io.sync(path) returned _ { path == log_file(folder, number) }
+    }
+  }
+
   _turn = turns.wait_to_read(folder)
 
   // An upload that was killed may have left a record that isn't on the disk yet. Without this, an
   // operator could be shown a value, and then an older one after a power loss.
-  for number in 0..=1 { io.sync("{folder}/{log_name}.{number}") }
+  for number in 0..=1 { io.sync(log_file(folder, number)) }
 
   var known = Latest.new()
   wal.read(folder, log_name, record => records.replay(edit known, record))

@@ -1,7 +1,9 @@
 import system { FakeDisk }
 import ordering/latest { Frame, PointId }
 import ordering/readings { Count, Name, OnboardTime }
-import server/scenarios { check_all_or_nothing, check_concurrent, run_command }
+import server/scenarios {
+  check_all_or_nothing, check_concurrent, main_host, power_loss, run_command,
+}
 
 fn batch(seconds: Count, point: Name, value: Str) -> Latest {
   var table = Latest.new()
@@ -16,9 +18,19 @@ fn batch(seconds: Count, point: Name, value: Str) -> Latest {
   table
 }
 
-// Each checkpoint moves the log to the other of its two files.
-fn file_in_use(files: Map<Text, List<u8>>) -> Text {
-  if files["store/telemetry.0"].contains("cube") { "telemetry.0" } else { "telemetry.1" }
+// Makes a store whose log is in the file with this number. A checkpoint moves it from 0 to 1.
+fn make_store_in_file(number: Int) {
+  saved = batch(1, "mode", "1")
+  _ = save("store", saved)
+  if number == 1 {
+    var log = wal.open_blocking("store", log_name, _ => true)
+    log.set_checkpoint_size(1)
+    log.checkpoint_if_due(put => put(records.encode(saved)))
+    wal.ended(log)
+  }
+
+  expect io.read(log_file("store", number)).contains("mode")
+  expect not io.read(log_file("store", 1 - number)).contains("mode")
 }
 
 test "what's saved is loaded, and only news is saved"
@@ -67,10 +79,28 @@ test "a record that can't be read is reported, and isn't skipped"
 
 test "a store that has lost a file of its log isn't taken for an empty one"
     with Fs, Disk, FileInfo, FileControl = FakeDisk.new() {
-  _ = save("store", batch(5, "volts", "1".repeat(1_000)), checkpoint_bytes: each(1, 1_000_000))
-  io.remove("store/{file_in_use(Fs.files)}")
+  number = each(0, 1)
+  make_store_in_file(number)
+  io.remove(log_file("store", number))
   expect load("store") fails error.Error(_)
   expect save("store", batch(7, "volts", "7.7")) fails error.Error { cause: :damaged, .. }
+}
+
+test "every record of a long log is replayed"
+    with Fs, Disk, FileInfo, FileControl = FakeDisk.new() {
+  var expected = Latest.new(), log = wal.open_blocking("store", log_name, _ => true)
+  for number in 0..2_000 {
+    upload = batch(1, "point {number}", "7.9")
+    log.append(records.encode(upload))
+    expected.merge(upload)
+  }
+
+  wal.ended(log)
+  expect load("store").readings == expected.readings
+
+  // This finds no news, and makes a checkpoint of what it replayed.
+  expect save("store", expected, checkpoint_bytes: 1) == 0
+  expect load("store").readings == expected.readings
 }
 
 test "checkpoints keep the log small, and keep points that haven't changed since"
@@ -110,6 +140,18 @@ test "whatever fails during a checkpoint, nothing that was confirmed is lost" wi
     check_all_or_nothing("volts", reads: [""], ignored_files: [
       "store/telemetry.0", "store/telemetry.1", "store/telemetry.end",
     ])
+  })
+}
+
+test "what a query has shown survives a power loss, whichever file the log is in" with scenarios {
+  number = each(0, 1)
+  scenarios.run(checkpointing_tool, autostart: false, () => {
+    main_host().run_function(() => make_store_in_file(number) catch e { panic("{e}") })
+    simulate(() => _ = run_command("volts"))
+    shown = run_command("")
+    expect shown.exit_code == 0
+    power_loss()
+    expect run_command("") == shown
   })
 }
 

@@ -3,7 +3,7 @@ import cli
 import io
 import system
 import decoding/frames
-import ordering/latest { Latest }
+import ordering/latest { Latest, PointId, covers }
 import storage/store
 import ./report
 
@@ -30,21 +30,64 @@ table Problem      | exit_code: u8 {
 
 type Failure { problem: Problem, message: Text }
 
+// Whether each line so far was blank or a valid frame, and `batch` has each frame's readings, or
+// ones that supersede them.
+spec fn leaves_no_line_out(batch: Latest) -> Bool {
+  every io.Reader.read_line(_, _) returned line {
+    if line is some(text) and not text.trim().is_empty() {
+      frames.decode(text) returns frame
+        and every id: PointId { covers(batch.readings.get(id), frame.reading_of(id)) }
+    }
+  }
+}
+
+// Whether `after` only differs from `before` by better readings, from the frames so far.
+spec fn gains_only_from_frames(before: Latest, after: Latest) -> Bool {
+  every id: PointId {
+    kept = after.readings.get(id)
+    covers(kept, before.readings.get(id))
+      and (kept == before.readings.get(id)
+        or any frames.decode(_) returned frame { frame.reading_of(id) == kept })
+  }
+}
+
 // Applies each frame in a file, or else in standard input, to `batch`. Returns how many it read.
 fn read_frames(path: Path?, edit batch: Latest) -> Int {
-  reader = io.reader_or_stdin(path)
-  name = reader.name
-  var line_number = 0, frame_count = 0
-  reader.each_line(line => {
+  // It reads the input to its end, and only gives up on a failed read or an invalid frame.
+  claim never uses files except [io.reader_or_stdin, io.Reader.read_line]
+  claim before io.reader_or_stdin(opened) { opened == path }
+  claim if succeeds { last io.Reader.read_line returned none }
+  claim if fails {
+    io.reader_or_stdin failed or io.Reader.read_line failed or frames.decode failed
+  }
+
+  claim before frames.decode(text) {
+    last io.Reader.read_line returned some(line) and line == text
+  }
+
+  claim if succeeds {
+    leaves_no_line_out(batch) and result == frames.decode.calls.size
+  }
+
+  claim gains_only_from_frames(old batch, batch)
+
+  var reader = io.reader_or_stdin(path), line_number = 0, frame_count = 0
+  while reader.read_line() is some(line) {
+    invariant leaves_no_line_out(batch) and frame_count == frames.decode.calls.size
+    invariant gains_only_from_frames(old batch, batch)
+
     line_number += 1
-    if line.trim().is_empty() { return }
+    if line.trim().is_empty() { continue }
     frame = frames.decode(line) catch e {
-      fail Failure { problem: :invalid_frame, message: "{name}: line {line_number}: {e.message}" }
+      fail Failure {
+        problem: :invalid_frame,
+        message: "{reader.name}: line {line_number}: {e.message}",
+      }
     }
 
     batch.apply(frame)
     frame_count += 1
-  })
+  }
 
   frame_count
 }
@@ -53,6 +96,25 @@ fn read_frames(path: Path?, edit batch: Latest) -> Int {
 // pipe holds nobody up. Returns the confirmation.
 fn upload(folder: Path, files: [cli.FileOrDash]) -> Text {
   claim if succeeds { store.save returned _ }
+
+  // It saves once, after every input has been read in full.
+  claim store.save.calls.size <= 1
+  claim before read_frames(_, _) { store.save never called }
+  claim before store.save(into, _, _) { into == folder and read_frames never failed }
+  claim before store.save(_, _, _) {
+    if files.is_empty() {
+      any read_frames(path, _) returned _ { path is none }
+    } else {
+      every file in files {
+        any read_frames(path, _) returned _ { path == file.path() }
+      }
+    }
+  }
+
+  // What it saves is each point's best reading in those lines.
+  claim before store.save(_, saved, _) {
+    leaves_no_line_out(saved) and gains_only_from_frames(Latest.new(), saved)
+  }
 
   var batch = Latest.new(), frame_count = 0
   {
@@ -82,6 +144,14 @@ fn query(folder: Path, satellite: Text?, points: [Text]) -> Text {
 }
 
 fn run(options: Options) {
+  // Nothing is confirmed until the upload that was asked for has succeeded.
+  claim never uses Stdout except [io.write_stdout]
+  claim before io.write_stdout(_) {
+    if options.command is :upload(named) {
+      any upload(into, files) returned _ { into == options.store.path() and files == named }
+    }
+  }
+
   folder = options.store.path()
   output = match options.command {
     :upload(files) => upload(folder, files)

@@ -132,6 +132,15 @@ fn upload(folder: Path, files: [cli.FileOrDash]) -> Text {
 }
 
 fn query(folder: Path, satellite: Text?, points: [Text]) -> Text {
+  // The answer is made from the stored table, and has just the points that were asked for.
+  claim if succeeds { report.format returned result }
+  claim before report.format(shown, rows) {
+    (any store.load(from) returned stored { from == folder and identical(stored, shown) })
+      and every id: PointId {
+        rows.has(id) == (shown.readings.has(id) and report.is_asked_for(id, satellite, points))
+      }
+  }
+
   known = store.load(folder) catch e {
     fail Failure { problem: :store_failed, message: "can't read the store: {e}" }
   }

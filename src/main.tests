@@ -104,6 +104,13 @@ test "a station can't send escape codes to an operator's terminal" with scenario
   })
 }
 
+test "a wrong command line is refused" with scenarios {
+  with_tool(() => {
+    answer = run_command(each("upload", "-s store", "-s store erase"))
+    expect answer.exit_code == 2 and answer.stdout == ""
+  })
+}
+
 test "lost output is reported" with scenarios {
   with_tool(() => {
     process = start_command("-s store upload")
@@ -133,6 +140,23 @@ test "a query can name a satellite, and some of its points" with scenarios {
     expect run_command("-s store latest cube volts spin") == CommandResult {
       exit_code: 1,
       stderr: "beacon: no frame has been uploaded for spin of cube\n",
+    }
+  })
+}
+
+test "a query's names are matched exactly" with scenarios {
+  names = ["Cube", "cub", "cube", "cube2", "mycube"]
+  with_tool(() => {
+    points = names.map(name => "\"{name}\":1").join(",")
+    _ = send(names.map(name => frame(1, 1, points, satellite: name)).join(""))
+    heard = "1 1 1 oslo 2027-01-07T08:00:00.000Z"
+    expect rows("cube") == names.map(point => "cube {point} {heard}")
+    expect rows("cube cube") == ["cube cube {heard}"]
+    expect rows("cube cube cube") == ["cube cube {heard}"]
+
+    for arguments in ["cu", "cube22", "CUBE", "cube cu", "cube cube22", "cube CUBE"] {
+      answer = run_command("-s store latest {arguments}")
+      expect answer.exit_code == 1 and answer.stdout == ""
     }
   })
 }

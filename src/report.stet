@@ -8,9 +8,31 @@ const headings: List<Text> = [
 
 pub data NeverHeard { subject: Text }
 
+pub spec fn is_asked_for(id: PointId, satellite: Text?, points: [Text]) -> Bool {
+  if satellite is some(name) {
+    id.satellite == name and (points.is_empty() or points.has(id.point))
+  }
+}
+
 // Returns the points that a query asks for. With no `points` that's all of the satellite's, and
 // with no satellite it's everything.
 pub fn select(known: Latest, satellite: Text?, points: [Text]) -> List<PointId> {
+  claim if succeeds {
+    every id: PointId {
+      result.has(id) == (known.readings.has(id) and is_asked_for(id, satellite, points))
+    }
+  }
+
+  // It's refused just when it names something unknown.
+  claim succeeds
+    == if satellite is some(named) {
+      (any id, _ in known.readings { id.satellite == named }) and every wanted in points {
+        any id, _ in known.readings { id.satellite == named and id.point == wanted }
+      }
+    } else {
+      true
+    }
+
   name = satellite else return known.readings.keys()
   ids = known.readings.keys().filter(id => id.satellite == name)
   if ids.is_empty() { fail NeverHeard { subject: name } }

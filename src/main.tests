@@ -64,6 +64,16 @@ test "a frame from before a reboot changes nothing, however late it's heard" wit
   })
 }
 
+test "a microsecond decides which station is credited, in either order" with scenarios {
+  earlier = frame(1, 1, `"volts":7.9`, "perth").replace(":00Z", ":00.000001Z")
+  later = frame(1, 1, `"volts":7.9`, "oslo").replace(":00Z", ":00.000002Z")
+  uploads = each([earlier, later], [later, earlier])
+  with_tool(() => {
+    for input in uploads { expect send(input).exit_code == 0 }
+    expect rows() == ["cube volts 7.9 1 1 perth 2027-01-07T08:00:00.000001Z"]
+  })
+}
+
 test "an upload with no frames makes an empty store" with scenarios {
   with_tool(() => {
     expect send("\n \r\n") == CommandResult {

@@ -22,10 +22,36 @@ Line is Json
 type Value = json.RawJson where is_scalar(it.text()), "must be a number, a string, true or false"
 
 fn is_scalar(valid_json: Str) -> Bool {
+  // This is how an object, a list and null begin.
+  claim if valid_json.get(0) is some('{' | '[' | 'n') { not result }
+
   valid_json.get(0) is some('"' | '-' | '0'..='9' | 't' | 'f')
 }
 
+// Whether the frame says just what the line does.
+spec fn is_frame_of(frame: Frame, line: Line) -> Bool {
+  frame.satellite == line.satellite
+    and frame.station == line.station
+    and frame.time.reboots == line.reboots
+    and frame.time.seconds == line.seconds
+    and frame.heard_at == line.heard_at
+    and line.points is some(points)
+    and every point: Name {
+      frame.values.get(point) == points.get(point).map(value => value.json())
+    }
+}
+
 pub fn decode(text: [u8]) -> Frame fails InvalidFrame {
+  claim if succeeds {
+    any json.decode<Line>(source, _) returned parsed {
+      source == text and is_frame_of(result, parsed)
+    }
+  }
+
+  claim if fails {
+    every json.decode<Line>(_, _) returned parsed { parsed.points is none }
+  }
+
   line = json.decode<Line>(text) catch e {
     subject = if e.path.is_empty() { "a frame" } else { e.path }
     fail InvalidFrame { message: "{subject} {e.reason}" }

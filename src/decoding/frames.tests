@@ -20,18 +20,60 @@ test "every field is read, and values are kept as they were written" {
   }
 }
 
-table Mistake      | good: Str   | bad: Str                 | message: Str {
-  no_reboots       | `"reboots"` | `"boots"`                | "reboots is needed"
-  negative_reboots | ": 3,"      | ": -1,"                  | "reboots must be at least 0"
-  huge_reboots     | ": 3,"      | ": 9223372036854775808," | "reboots is out of range"
-  part_of_a_second | "120"       | "120.5"                  | "seconds must be a whole number"
-  no_station       | `"oslo"`    | `""`                     | "station can't be empty"
-  no_time_zone     | "+01:00"    | ""                       | "heard_at must be a date and time, such as 2026-01-02T03:04:05Z"
-  no_points        | `"points"`  | `"values"`               | "points is needed"
-  null_value       | "7.90"      | "null"                   | "points.volts must be a number, a string, true or false"
-  list_value       | "7.90"      | "[7]"                    | "points.volts must be a number, a string, true or false"
-  repeated_point   | `"amps"`    | `"volts"`                | "points.volts appears twice"
-  cut_short        | "false}}"   | "false}"                 | "a frame must be JSON, but ends too soon"
+test "the time that a frame was heard is kept to the microsecond" {
+  (fraction, micros) =
+    each((".5", 500_000), (".000001", 1), (".123456", 123_456), (".999999999", 999_999))
+  expect decode(sample.replace(":07+", ":07{fraction}+")).heard_at.micros() == 7_000_000 + micros
+}
+
+type Scalar = number(Int) | text(Text) | flag(Bool)
+
+fn Scalar.written(self) -> Text {
+  match self {
+    :number(number) => "{number}"
+    :text(text) => json.encode(text)
+    :flag(flag) => "{flag}"
+  }
+}
+
+// These are the microseconds in the years 1970 to 9999.
+type Micros = Int where 0 <= it < 253_402_300_800_000_000
+
+test "any frame is read as it was written" (
+  satellite: Name,
+  station: Name,
+  time: OnboardTime,
+  micros: Micros,
+  points: Map<Name, Scalar>,
+) {
+  heard_at = Moment.checked_from_micros(micros) else panic("it's in range")
+  values = Map.of_pairs(points.map((point, value) => (point, value.written())))
+  members = values.map((point, value) => "{json.encode(point)}:{value}").join(",")
+  line = """
+    \{"satellite":{json.encode(satellite)},"reboots":{time.reboots},"seconds":{time.seconds},
+     "station":{json.encode(station)},"heard_at":"{heard_at}","points":\{{members}}}
+    """
+  expect decode(line) == Frame { satellite, time, station, heard_at, values }
+}
+
+table Mistake      | good: Str    | bad: Str                 | message: Str {
+  no_reboots       | `"reboots"`  | `"boots"`                | "reboots is needed"
+  negative_reboots | ": 3,"       | ": -1,"                  | "reboots must be at least 0"
+  huge_reboots     | ": 3,"       | ": 9223372036854775808," | "reboots is out of range"
+  part_of_a_second | "120"        | "120.5"                  | "seconds must be a whole number"
+  no_station       | `"oslo"`     | `""`                     | "station can't be empty"
+  no_time_zone     | "+01:00"     | ""                       | "heard_at must be a date and time, such as 2026-01-02T03:04:05Z"
+  no_points        | `"points"`   | `"values"`               | "points is needed"
+  null_value       | "7.90"       | "null"                   | "points.volts must be a number, a string, true or false"
+  list_value       | "7.90"       | "[7]"                    | "points.volts must be a number, a string, true or false"
+  object_value     | "7.90"       | `{"raw": 7}`             | "points.volts must be a number, a string, true or false"
+  no_satellite     | `"cube"`     | `""`                     | "satellite can't be empty"
+  no_point_name    | `"volts"`    | `""`                     | "points. its name can't be empty"
+  negative_seconds | "120"        | "-1"                     | "seconds must be at least 0"
+  no_seconds       | `"seconds"`  | `"uptime"`               | "seconds is needed"
+  no_heard_at      | `"heard_at"` | `"heard"`                | "heard_at is needed"
+  repeated_point   | `"amps"`     | `"volts"`                | "points.volts appears twice"
+  cut_short        | "false}}"    | "false}"                 | "a frame must be JSON, but ends too soon"
 }
 
 test "a mistake is refused, and its field is named" {

@@ -32,6 +32,9 @@ pub fn Reading.supersedes(self, stored: Reading) -> Bool {
   claim if @time.is_before(stored.time) { not result }
   claim if stored.time.is_before(@time) { result }
 
+  // Frames from the same second that disagree are settled by the value's text.
+  claim if @time == stored.time and @value != stored.value { result == (@value < stored.value) }
+
   // Of two copies of a frame, the one that was heard first is kept, and then the first by name.
   claim if @time == stored.time and @value == stored.value {
     result

@@ -28,7 +28,8 @@
 ## Other rules
 - `reboots` and `seconds` are whole numbers from 0 up. A fraction of a second is refused.
 - `heard_at` is RFC 3339 with a time zone. It's kept to the microsecond, and shown in UTC.
-- Names can't be empty, and are compared exactly, so `Cube` and `cube` are two satellites.
+- Names can't be empty, and are compared exactly, so `Cube` and `cube` are two satellites. A name
+  with half of a surrogate pair, such as `"\ud800"`, is refused.
 - A value is kept as it was written, so `7.9` and `7.90` differ. A point's kind of value may change.
 - A null value, or a point that's named twice in a frame, is refused. Leave out a point with no value.
 - Blank lines and a frame's unknown fields are skipped.

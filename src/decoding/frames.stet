@@ -43,16 +43,17 @@ spec fn is_frame_of(frame: Frame, line: Line) -> Bool {
 
 pub fn decode(text: [u8]) -> Frame fails InvalidFrame {
   claim if succeeds {
-    any json.decode<Line>(source, _) returned parsed {
+    any json.decode_strict<Line>(source, _, _) returned parsed {
       source == text and is_frame_of(result, parsed)
     }
   }
 
   claim if fails {
-    every json.decode<Line>(_, _) returned parsed { parsed.points is none }
+    every json.decode_strict<Line>(_, _, _) returned parsed { parsed.points is none }
   }
 
-  line = json.decode<Line>(text) catch e {
+  // `json.decode` would read half a surrogate pair as U+FFFD, and so take two names for one.
+  line = json.decode_strict<Line>(text, ignores_unknown_names: true) catch e {
     subject = if e.path.is_empty() { "a frame" } else { e.path }
     fail InvalidFrame { message: "{subject} {e.reason}" }
   }

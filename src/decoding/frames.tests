@@ -72,6 +72,8 @@ table Mistake      | good: Str    | bad: Str                 | message: Str {
   negative_seconds | "120"        | "-1"                     | "seconds must be at least 0"
   no_seconds       | `"seconds"`  | `"uptime"`               | "seconds is needed"
   no_heard_at      | `"heard_at"` | `"heard"`                | "heard_at is needed"
+  broken_satellite | `"cube"`     | `"\ud800"`               | "satellite has half of a surrogate pair"
+  broken_point     | `"amps"`     | `"\ud800"`               | "points has half of a surrogate pair"
   repeated_point   | `"amps"`     | `"volts"`                | "points.volts appears twice"
   cut_short        | "false}}"    | "false}"                 | "a frame must be JSON, but ends too soon"
 }

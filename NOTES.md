@@ -39,6 +39,7 @@
 - A query's rows are sorted by satellite and point. Control characters are shown as U+FFFD.
 - A query that names anything unknown prints no rows.
 - The store's files start out private to the user who made them. A query only needs to read them.
-- An upload makes an empty folder, gate, in the store. Queries need to read that too.
+- An upload makes an empty folder, gate, in the store. A query that may not read and search it is
+  still answered, but doesn't give way to a waiting upload, so rule 6 doesn't cover it.
 - There's no time limit on a turn. A command that's suspended in its turn holds up the uploads, and
   the queries behind them, until it's resumed or killed.

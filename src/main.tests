@@ -272,6 +272,16 @@ test "what a query has shown survives a power loss, even if its upload was cut o
   })
 }
 
+test "what a query has shown of a new store survives a power loss" with scenarios {
+  with_tool(() => {
+    write_passes()
+    simulate(() => _ = run_command("-s store upload first"))
+    shown = run_command("-s store latest").stdout
+    power_loss()
+    if shown.contains("cube") { expect run_command("-s store latest").stdout == shown }
+  })
+}
+
 table Concurrent | arguments: Str {
   upload_first   | "-s store upload first"
   upload_second  | "-s store upload second"

@@ -1,3 +1,4 @@
+import file_details
 import system { FakeDisk }
 import ordering/latest { Frame, PointId }
 import ordering/readings { Count, Name, OnboardTime }
@@ -42,6 +43,50 @@ test "what's saved is loaded, and only news is saved"
 
   expect save("store", batch(6, "volts", "8.0")) == 1
   expect load("store").readings == batch(6, "volts", "8.0").readings
+}
+
+// The first version made these files from the two frames in README.md. Never make them again.
+const first_format = embed "first_format/"
+
+test "a store that the first version made is still read, and added to"
+    with Fs, Disk, FileInfo, FileControl = FakeDisk.new() {
+  for (name, contents) in first_format { Fs.write_file("store/{name}", contents) }
+  expect save("store", batch(5, "amps", "0.2")) == 1
+
+  rows = load("store").readings.map(
+    (
+      id,
+      kept,
+    ) => "{id.satellite} {id.point} {kept.value} {kept.time.reboots} {kept.time.seconds} {kept.station} {kept.heard_at}"
+  )
+  expect rows.sorted() == [
+    "cube amps 0.2 1 5 oslo 1970-01-01T00:00:00.000Z",
+    "cube heater true 3 9000 perth 2027-01-07T06:30:00.000Z",
+    `cube mode "safe" 4 10 oslo 2027-01-07T08:00:00.000Z`,
+    "cube volts 7.90 4 10 oslo 2027-01-07T08:00:00.000Z",
+  ]
+}
+
+test "a query only needs permission to read" with Fs, Disk, FileInfo, FileControl = FakeDisk.new() {
+  _ = save("store", batch(5, "volts", "7.9"))
+  for name in io.list_names("store") { file_details.chmod("store/{name}", 0o400) }
+  file_details.chmod("store", 0o500)
+
+  expect load("store").readings == batch(5, "volts", "7.9").readings
+  expect save("store", batch(6, "volts", "8.0")) fails _
+
+  // Nor does it take permission to write to give way to an upload.
+  file_details.chmod("store/gate", 0o500)
+  _waiting_upload = io.lock("store/gate/")
+  started = Clock.monotonic()
+  (is_answered, _) = tasks.race(
+    () => {
+      _ = load("store") catch _ { return false }
+      true
+    },
+    () => tasks.sleep(1s),
+  )
+  expect not is_answered and Clock.monotonic() - started >= 1s
 }
 
 test "a store with no gate is read, and the next upload gives it one"

@@ -28,8 +28,12 @@ internal fn wait_to_write(folder: Path) -> io.Lock {
 }
 
 internal fn wait_to_read(folder: Path) -> io.Lock {
-  // If there's no gate then no upload is waiting, since it would have made one.
-  _place: io.Lock? = wait_for_gate(folder, shared: true) catch io.Error { reason: :missing, .. } {
+  // If there's no gate then no upload is waiting, since it would have made one. And a user who
+  // may read the log still gets an answer if the gate is closed to them, as by `chmod 644 store/*`.
+  _place: io.Lock? = wait_for_gate(folder, shared: true) catch io.Error {
+    reason: :missing | :denied,
+    ..,
+  } {
     none
   }
 

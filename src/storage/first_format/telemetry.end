@@ -1,0 +1,2 @@
+
+602868140 214 3 1 15

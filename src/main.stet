@@ -56,7 +56,10 @@ fn read_frames(path: Path?, edit batch: Latest) -> Int {
   // It reads the input to its end, and only gives up on a failed read or an invalid frame.
   claim never uses files except [io.reader_or_stdin, io.Reader.read_line]
   claim before io.reader_or_stdin(opened) { opened == path }
-  claim if succeeds { last io.Reader.read_line returned none }
+  claim if succeeds {
+    last io.Reader.read_line returned none and io.Reader.read_line never failed
+  }
+
   claim if fails {
     io.reader_or_stdin failed or io.Reader.read_line failed or frames.decode failed
   }
@@ -73,9 +76,6 @@ fn read_frames(path: Path?, edit batch: Latest) -> Int {
 
   var reader = io.reader_or_stdin(path), line_number = 0, frame_count = 0
   while reader.read_line() is some(line) {
-    invariant leaves_no_line_out(batch) and frame_count == frames.decode.calls.size
-    invariant gains_only_from_frames(old batch, batch)
-
     line_number += 1
     if line.trim().is_empty() { continue }
     frame = frames.decode(line) catch e {

@@ -37,6 +37,7 @@
 - A point counts as updated if anything about it changed, even just the station that's credited.
 - Only the latest readings are kept. There's no history, and no way to remove a point.
 - A query's rows are sorted by satellite and point. Control characters are shown as U+FFFD.
+- A row with a name or a value of over 200 bytes is shown in full, but isn't lined up with the others.
 - A query that names anything unknown prints no rows.
 - The store's files start out private to the user who made them. A query only needs to read them.
 - An upload makes an empty folder, gate, in the store. A query that may not read and search it is

@@ -114,6 +114,21 @@ test "a station can't send escape codes to an operator's terminal" with scenario
   })
 }
 
+test "a very long value is shown in full, and doesn't widen the other rows" with scenarios {
+  long = "9".repeat(201)
+  with_tool(() => {
+    _ = send(frame(1, 1, "\"amps\":0.2,\"dump\":{long},\"volts\":7.9"))
+    expected = """
+      SATELLITE  POINT  VALUE  REBOOTS  SECONDS  STATION  HEARD AT
+      cube       amps   0.2    1        1        oslo     2027-01-07T08:00:00.000Z
+      cube  dump  {long}  1  1  oslo  2027-01-07T08:00:00.000Z
+      cube       volts  7.9    1        1        oslo     2027-01-07T08:00:00.000Z
+
+      """
+    expect run_command("-s store latest") == CommandResult { stdout: expected }
+  })
+}
+
 test "a wrong command line is refused" with scenarios {
   with_tool(() => {
     answer = run_command(each("upload", "-s store", "-s store erase"))

@@ -6,6 +6,8 @@ const headings: List<Text> = [
   "SATELLITE", "POINT", "VALUE", "REBOOTS", "SECONDS", "STATION", "HEARD AT",
 ]
 
+const max_aligned_bytes = 200
+
 pub data NeverHeard { subject: Text }
 
 pub spec fn is_asked_for(id: PointId, satellite: Text?, points: [Text]) -> Bool {
@@ -60,5 +62,26 @@ pub fn format(known: Latest, ids: [PointId]) -> Text {
     ])
   }
 
-  unicode.format_table(rows, [])
+  line_up(rows)
 }
+
+// Every row is padded to the widest cell, so one long value could multiply the size of an answer.
+// A row that has such a cell is shown in full, but isn't lined up with the others.
+fn line_up(rows: [List<Text>]) -> Text {
+  if rows.all(is_narrow) { return unicode.format_table(rows, []) }
+
+  narrow_table = unicode.format_table(rows.filter(is_narrow), [])
+  var narrow_lines = narrow_table.split('\n'), output = ""
+  for row in rows {
+    if is_narrow(row) {
+      output.add(narrow_lines.next() else panic("a table has a line for each row"))
+      output.add("\n")
+    } else {
+      output.add(unicode.format_table([row], []))
+    }
+  }
+
+  output
+}
+
+fn is_narrow(row: List<Text>) -> Bool { row.all(cell => cell.size <= max_aligned_bytes) }

@@ -107,6 +107,18 @@ test "a query doesn't take a missing store for an empty one" with scenarios {
   })
 }
 
+// A copy to a full disk leaves this, and so can a power loss just after a copy.
+test "a store whose files were emptied isn't taken for a new one" with scenarios {
+  with_tool(() => {
+    _ = send(frame(4, 10, `"volts":7.9`))
+    for suffix in ["0", "1", "end"] { write_file("store/telemetry.{suffix}", "") }
+
+    for answer in [run_command("-s store latest"), send(frame(3, 90_000, `"volts":6.1`))] {
+      expect answer.exit_code == 3 and answer.stdout == ""
+    }
+  })
+}
+
 test "a station can't send escape codes to an operator's terminal" with scenarios {
   with_tool(() => {
     _ = send(frame(1, 1, `"a\nb":1`, `\u001b[2J`))

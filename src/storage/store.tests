@@ -131,6 +131,45 @@ test "a store that has lost a file of its log isn't taken for an empty one"
   expect save("store", batch(7, "volts", "7.7")) fails error.Error { cause: :damaged, .. }
 }
 
+type Loss = nothing | end | contents | file
+
+fn lose(path: Path, loss: Loss) {
+  contents = io.read(path)
+  match loss {
+    :nothing => {}
+    :end => io.save(path, contents[..contents.find_bytes("volts") else contents.size / 2])
+    :contents => io.save(path, "")
+    :file => io.remove(path)
+  }
+}
+
+test "whatever a store's files lose, it's refused or has all that was confirmed"
+    with Fs, Disk, FileInfo, FileControl = FakeDisk.new() {
+  losses = [each(Loss.all), each(Loss.all)]
+  note_loss = each(Loss.all)
+  in_use = each(0, 1)
+  make_store_in_file(in_use)
+  _ = save("store", batch(5, "volts", "7.9"))
+  confirmed = load("store").readings
+  for number, loss in losses { lose(log_file("store", number), loss) }
+  lose("store/telemetry.end", note_loss)
+
+  // Without the note of its length, a log that has only lost its end looks as it does after a
+  // crash.
+  if losses[in_use] is :end and not losses.has(:file) and note_loss is not :nothing { return }
+
+  // With no note and nothing in the log, an upload can only take the store for a new one.
+  may_start_anew = note_loss is :file and losses.all(loss => loss is :contents | :file)
+
+  // It's tried twice, since an upload that's refused mustn't cover up the loss.
+  for _ in 0..2 {
+    expect (load("store").readings catch _ { confirmed }) == confirmed
+    if may_start_anew { break }
+    _ = save("store", batch(4, "volts", "6.1")) catch _ { continue }
+    expect load("store").readings == confirmed
+  }
+}
+
 test "every record of a long log is replayed"
     with Fs, Disk, FileInfo, FileControl = FakeDisk.new() {
   var expected = Latest.new(), log = wal.open_blocking("store", log_name, _ => true)

@@ -39,6 +39,8 @@
 - A query's rows are sorted by satellite and point. Control characters are shown as U+FFFD.
 - A row with a name or a value of over 200 bytes is shown in full, but isn't lined up with the others.
 - A query that names anything unknown prints no rows.
+- A store that lacks one of its two log files, or whose log has been emptied, is refused as damaged.
+  To start again, remove the whole folder.
 - The store's files start out private to the user who made them. A query only needs to read them.
 - An upload makes an empty folder, gate, in the store. A query that may not read and search it is
   still answered, but doesn't give way to a waiting upload, so rule 6 doesn't cover it.

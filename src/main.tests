@@ -82,6 +82,8 @@ test "an upload with no frames makes an empty store" with scenarios {
     }
 
     expect rows().is_empty()
+    power_loss()
+    expect rows().is_empty()
   })
 }
 

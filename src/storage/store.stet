@@ -13,8 +13,26 @@ const log_name = "telemetry"
 
 fn log_file(folder: Path, number: Int) -> Path { "{folder}/{log_name}.{number}" }
 
+// Returns whether the log has been begun, and fails if it has been lost since. The log itself would
+// take a missing file, or two empty ones, for a start that was cut off, and make them again.
+fn is_log_begun(folder: Path) -> Bool {
+  sizes = [0, 1].map(number => io.stat(log_file(folder, number))?.size)
+  is_begun = sizes.any(size => size is some(bytes) and bytes > 0)
+
+  // Both files are made before either is written to, and the log's length is noted after that.
+  is_lost = if is_begun { sizes.has(none) } else { io.exists("{folder}/{log_name}.end") }
+  if is_lost {
+    fail error.failed("a file of the log is missing or empty", :damaged, :store)
+  }
+
+  is_begun
+}
+
 // Replays the log into `known`, and makes the log if there's none.
 fn open_log(folder: Path, edit known: Latest) -> wal.Writer {
+  claim before wal.open_existing(_, _, _) { is_log_begun(folder) returned _ }
+
+  _ = is_log_begun(folder)
   wal.open_existing(folder, log_name, record => records.replay(edit known, record))
 }
 
@@ -110,7 +128,13 @@ pub fn load(folder: Path) -> Latest {
     }
   }
 
+  // A store with no log is never shown as an empty table.
+  claim if succeeds { is_log_begun(folder) returned true }
+
   _turn = turns.wait_to_read(folder)
+  if not is_log_begun(folder) {
+    fail error.failed("no upload has made its log", :missing, :store)
+  }
 
   // An upload that was killed may have left a record that isn't on the disk yet. Without this, an
   // operator could be shown a value, and then an older one after a power loss.

@@ -128,6 +128,17 @@ test "a station can't send escape codes to an operator's terminal" with scenario
   })
 }
 
+test "a name that only looks like another isn't shown as that one" with scenarios {
+  (name, shown) = each((`cube\u200e`, `"cube\u200e"`), ("cube ", `"cube "`))
+  with_tool(() => {
+    _ = send(frame(2, 1, `"volts":7.9`) + frame(1, 1, `"volts":6.1`, satellite: name))
+    expect rows() == [
+      "cube volts 7.9 2 1 oslo 2027-01-07T08:00:00.000Z",
+      "{shown} volts 6.1 1 1 oslo 2027-01-07T08:00:00.000Z",
+    ]
+  })
+}
+
 test "a very long value is shown in full, and doesn't widen the other rows" with scenarios {
   long = "9".repeat(201)
   with_tool(() => {

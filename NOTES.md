@@ -36,7 +36,10 @@
 - An upload stops at its first invalid frame, and names the file and the line.
 - A point counts as updated if anything about it changed, even just the station that's credited.
 - Only the latest readings are kept. There's no history, and no way to remove a point.
-- A query's rows are sorted by satellite and point. Control characters are shown as U+FFFD.
+- A query's rows are sorted by satellite and point.
+- A name is shown as a JSON string if it has a control or invisible character, a space at either end,
+  two spaces in a row or a leading quote, as in `"cube "` or `"cube\u200e"`. Such characters are
+  escaped in a value too. Letters that look alike, such as a Latin and a Cyrillic e, aren't marked.
 - A row with a name or a value of over 200 bytes is shown in full, but isn't lined up with the others.
 - A query that names anything unknown prints no rows.
 - A store that lacks one of its two log files, or whose log has been emptied, is refused as damaged.

@@ -124,7 +124,7 @@ test "a store whose files were emptied isn't taken for a new one" with scenarios
 test "a station can't send escape codes to an operator's terminal" with scenarios {
   with_tool(() => {
     _ = send(frame(1, 1, `"a\nb":1`, `\u001b[2J`))
-    expect rows() == ["cube a�b 1 1 1 �[2J 2027-01-07T08:00:00.000Z"]
+    expect rows() == [`cube "a\nb" 1 1 1 "\u001b[2J" 2027-01-07T08:00:00.000Z`]
   })
 }
 
@@ -191,6 +191,9 @@ test "a query can name a satellite, and some of its points" with scenarios {
       exit_code: 1,
       stderr: "beacon: no frame has been uploaded for spin of cube\n",
     }
+
+    expect run_command("-s store latest cube\u{200e}").stderr
+      == "beacon: no frame has been uploaded for \"cube\\u200e\"\n"
   })
 }
 

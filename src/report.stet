@@ -1,4 +1,5 @@
 // Answers an operator's query from the table.
+import json
 import unicode
 import ordering/latest { Latest, PointId }
 
@@ -37,10 +38,12 @@ pub fn select(known: Latest, satellite: Text?, points: [Text]) -> List<PointId> 
 
   name = satellite else return known.readings.keys()
   ids = known.readings.keys().filter(id => id.satellite == name)
-  if ids.is_empty() { fail NeverHeard { subject: name } }
+  if ids.is_empty() { fail NeverHeard { subject: show_name(name) } }
 
   for point in points {
-    if not ids.any(id => id.point == point) { fail NeverHeard { subject: "{point} of {name}" } }
+    if not ids.any(id => id.point == point) {
+      fail NeverHeard { subject: "{show_name(point)} of {show_name(name)}" }
+    }
   }
 
   ids.filter(id => points.is_empty() or points.has(id.point))
@@ -52,17 +55,48 @@ pub fn format(known: Latest, ids: [PointId]) -> Text {
   for id in ids.sorted_by(id => (id.satellite[..], id.point[..])) {
     reading = known.readings[id]
     rows.push([
-      id.satellite,
-      id.point,
-      reading.value,
+      show_name(id.satellite),
+      show_name(id.point),
+      escape_hidden(reading.value),
       "{reading.time.reboots}",
       "{reading.time.seconds}",
-      reading.station,
+      show_name(reading.station),
       "{reading.heard_at}",
     ])
   }
 
   line_up(rows)
+}
+
+// A name that could be taken for another, or for two cells, is shown as a JSON string.
+fn show_name(name: Str) -> Text {
+  is_plain = not name.starts_with(`"`)
+    and name.split(' ').all(word => not word.is_empty())
+    and not name.chars.any(is_hidden)
+  if is_plain { name } else { escape_hidden(json.quote(name)) }
+}
+
+// Returns JSON that means the same, in which every character can be seen.
+fn escape_hidden(valid_json: Str) -> Text {
+  var shown = ""
+  for char in valid_json.chars {
+    code = Int(char)
+    if not is_hidden(char) {
+      shown.push_char(char)
+    } else if code < 0x10000 {
+      shown.add("\\u{code.hex(4)}")
+    } else {
+      // JSON writes these as a surrogate pair.
+      offset = code - 0x10000
+      shown.add("\\u{(0xd800 + offset / 0x400).hex(4)}\\u{(0xdc00 + offset % 0x400).hex(4)}")
+    }
+  }
+
+  shown
+}
+
+fn is_hidden(char: Char) -> Bool {
+  not unicode.is_printable(char) or unicode.is_default_ignorable(char)
 }
 
 // Every row is padded to the widest cell, so one long value could multiply the size of an answer.

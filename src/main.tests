@@ -363,6 +363,20 @@ test "queries run side by side, but don't overtake an upload that's waiting" wit
   })
 }
 
+test "an upload that's held up by a suspended query says so" with scenarios {
+  with_tool(() => {
+    _ = send("")
+    write_passes()
+    main_host().run_function(() => {
+      _suspended_query = io.lock("store/gate/", shared: true) catch e { panic("{e}") }
+      uploading = start_command("-s store upload first")
+      wait(1m)
+      expect uploading.stderr()
+        == "beacon: still waiting for another command on store, which may be suspended\n"
+    })
+  })
+}
+
 test "on a full disk an upload isn't confirmed, and queries are still answered" with scenarios {
   with_tool(() => {
     _ = send(frame(1, 1, `"volts":7.0`))

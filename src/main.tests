@@ -377,6 +377,30 @@ test "an upload that's held up by a suspended query says so" with scenarios {
   })
 }
 
+test "whatever holds commands up, each says so, and then carries on" with scenarios {
+  held: Path = if each(false, true) { "store/gate/" } else { "store/" }
+  is_shared = each(false, true)
+  commands = [each(Concurrent.all), each(Concurrent.all)]
+  with_tool(() => {
+    _ = send("")
+    write_passes()
+    processes = main_host().run_function(() => {
+      _suspended = io.lock(held, shared: is_shared) catch e { panic("{e}") }
+      started = commands.map(command => start_command(command.arguments))
+      wait(5s)
+      expect started.all(process => process.stderr() == "")
+      wait(20s)
+      for process in started.filter(process => process.exit_code() is none) {
+        expect process.stderr().count("waiting for") == 1
+      }
+
+      started
+    })
+
+    for process in processes { expect process.wait_for_exit(1s) == 0 }
+  })
+}
+
 test "on a full disk an upload isn't confirmed, and queries are still answered" with scenarios {
   with_tool(() => {
     _ = send(frame(1, 1, `"volts":7.0`))

@@ -47,5 +47,5 @@
 - The store's files start out private to the user who made them. A query only needs to read them.
 - An upload makes an empty folder, gate, in the store. A query that may not read and search it is
   still answered, but doesn't give way to a waiting upload, so rule 6 doesn't cover it.
-- There's no time limit on a turn. A command that's suspended in its turn holds up the uploads, and
-  the queries behind them, until it's resumed or killed.
+- There's no time limit on a turn. A command that's suspended in its turn, or while it waits for one,
+  can hold up all the others until it's resumed or killed. They say so after 10 to 20 seconds.

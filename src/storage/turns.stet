@@ -7,12 +7,22 @@
 import io
 import tasks
 
+// A longer wait at the gate is logged, as `io.lock` does for a wait for the folder.
+const quiet_wait = 10s
+
 // It's an empty folder, since locking a file takes permission to write.
 fn gate(folder: Path) -> Path { "{folder}/gate/" }
 
 // Every waiter tries equally often. `io.lock`'s own wait slows down, which would favor newcomers.
 fn wait_for_gate(folder: Path, shared: Bool) -> io.Lock {
+  started = Clock.monotonic()
+  var has_warned = false
   loop {
+    if not has_warned and Clock.monotonic() - started >= quiet_wait {
+      Log.line("beacon: still waiting for another command on {folder}, which may be suspended")
+      has_warned = true
+    }
+
     return io.lock(gate(folder), wait: 0s, shared: shared) catch io.Error { reason: :busy, .. } {
       if tasks.sleep(10ms) is not :woke { fail io.error(gate(folder), :canceled) }
       continue

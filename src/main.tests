@@ -315,6 +315,25 @@ test "what a query has shown survives a power loss, even if its upload was cut o
   })
 }
 
+// The record that the disk refused still reads back, and a later sync succeeds without saving it.
+// So a query shows it, though a power loss will take it away. NOTES.md asks the owner about that.
+test "an upload that's killed after a failed sync only lasts if it's sent again" with scenarios {
+  is_sent_again = each(false, true)
+  with_tool(() => {
+    write_passes()
+    expect run_command("-s store upload first").exit_code == 0
+    confirmed = rows()
+    faults = "error(Disk.sync_yielding, 2, failed(other)), crash(Disk.truncate_and_reopen, 2), late_power_loss(after_failed_sync, 1)"
+    expect simulate(replay: faults, () => run_command("-s store upload second")).stdout == ""
+
+    if is_sent_again { expect run_command("-s store upload second").exit_code == 0 }
+    shown = rows()
+    expect shown.map(row => row.words().get(2)) == ["0.1", `"safe"`, "3", "7.2"]
+    power_loss()
+    expect rows() == if is_sent_again { shown } else { confirmed }
+  })
+}
+
 test "what a query has shown of a new store survives a power loss" with scenarios {
   with_tool(() => {
     write_passes()

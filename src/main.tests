@@ -397,6 +397,7 @@ test "an upload that's held up by a suspended query says so" with scenarios {
 }
 
 test "whatever holds commands up, each says so, and then carries on" with scenarios {
+  set_time_limit(120s)
   held: Path = if each(false, true) { "store/gate/" } else { "store/" }
   is_shared = each(false, true)
   commands = [each(Concurrent.all), each(Concurrent.all)]

@@ -22,8 +22,9 @@
    confirmed would take a second synced write in every upload.
 6. **Should a bad copy of a store always be refused?** telemetry.end notes how long the log is. If
    a copy cuts the log short and also loses that note, the store can open without its last uploads,
-   as after a crash. And an upload starts a new log, and says so, if next to nothing is left of the
-   old one. Catching these would take a record that's kept outside the store, so check each copy.
+   as after a crash. If the log and the note are both gone, an upload starts a new log, and says so.
+   A log that's left with under 15 bytes in all, but not empty, passes for a new one even with its
+   note. Catching all of these would take a record that's kept outside the store, so check each copy.
 7. **Should a turn have a time limit?** It has none, so one suspended command can hold up all the
    others. With a limit they'd fail instead, but so would commands behind a large, healthy upload.
 

@@ -316,7 +316,7 @@ test "what a query has shown survives a power loss, even if its upload was cut o
 }
 
 // The record that the disk refused still reads back, and a later sync succeeds without saving it.
-// So a query shows it, though a power loss will take it away. NOTES.md asks the owner about that.
+// So a query shows it, though a power loss will take it away. NOTES.md accepts that.
 test "an upload that's killed after a failed sync only lasts if it's sent again" with scenarios {
   is_sent_again = each(false, true)
   with_tool(() => {

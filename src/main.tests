@@ -100,6 +100,37 @@ test "a bad line or a missing file saves nothing" with scenarios {
   })
 }
 
+test "a name of over 200 bytes is refused without being repeated, and saves nothing"
+    with scenarios {
+  long = "x".repeat(each(201, 40_000))
+  (bad, subject) = each(
+    (frame(4, 30, `"volts":7.7`, station: long), "station"),
+    (frame(1, 1, "", satellite: long), "satellite"),
+    (frame(4, 40, "\"volts\":7.6,\"{long}\":1"), "a point's name"),
+    (frame(4, 40, "\"volts\":7.6,\"{"é".repeat(100)}e\":1"), "a point's name"),
+  )
+  with_tool(() => {
+    _ = send(frame(4, 10, `"volts":7.9`))
+    write_file("pass", frame(4, 20, `"volts":7.8`) + bad)
+    expect run_command("-s store upload pass") == CommandResult {
+      exit_code: 1,
+      stderr: "beacon: pass: line 2: {subject} can't be longer than 200 bytes\n",
+    }
+
+    expect rows() == ["cube volts 7.9 4 10 oslo 2027-01-07T08:00:00.000Z"]
+  })
+}
+
+test "a name may have 200 bytes once its escapes are read, and a value more" with scenarios {
+  (satellite, station, value) = ("s".repeat(200), "x".repeat(200), "\"{"v".repeat(300)}\"")
+  with_tool(() => {
+    input = frame(1, 1, "\"{`\u00e9`.repeat(100)}\":{value}", station, satellite: satellite)
+    expect send(input).stdout == "confirmed 1 frame, 1 point updated\n"
+    expect rows()
+      == ["{satellite} {"é".repeat(100)} {value} 1 1 {station} 2027-01-07T08:00:00.000Z"]
+  })
+}
+
 test "a query doesn't take a missing store for an empty one" with scenarios {
   with_tool(() => {
     expect run_command("-s store latest") == CommandResult {

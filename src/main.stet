@@ -116,6 +116,15 @@ fn upload(folder: Path, files: [cli.FileOrDash]) -> Text {
     leaves_no_line_out(saved) and gains_only_from_frames(Latest.new(), saved)
   }
 
+  // It never adds a name of over 200 bytes, since each name is stored with every one of its points.
+  claim before store.save(_, saved, _) {
+    every id: PointId {
+      if saved.readings.get(id) is some(reading) {
+        id.satellite.size <= 200 and id.point.size <= 200 and reading.station.size <= 200
+      }
+    }
+  }
+
   var batch = Latest.new(), frame_count = 0
   {
     if files.is_empty() { frame_count = read_frames(none, edit batch) }

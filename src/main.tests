@@ -1,4 +1,5 @@
 // These tests run the real main on a simulated machine.
+import ordering/readings { OnboardTime, Reading }
 import server/scenarios {
   CommandResult, check_all_or_nothing, check_concurrent, main_host, power_loss, run_command,
   set_disk_fault, start_command, wait, write_file,
@@ -128,6 +129,24 @@ test "a name may have 200 bytes once its escapes are read, and a value more" wit
     expect send(input).stdout == "confirmed 1 frame, 1 point updated\n"
     expect rows()
       == ["{satellite} {"é".repeat(100)} {value} 1 1 {station} 2027-01-07T08:00:00.000Z"]
+  })
+}
+
+test "longer names that a store already has are still queried, and outlast uploads" with scenarios {
+  (satellite, point, station) = ("s".repeat(201), "p".repeat(300), "x".repeat(1_000))
+  time = OnboardTime { reboots: 1, seconds: 2 }
+  reading = Reading { time, value: "7", station, heard_at: Moment.epoch() }
+  earlier = Latest.of(Map.of_pairs([(PointId { satellite, point }, reading)]))
+  expected = ["{satellite} {point} 7 1 2 {station} 1970-01-01T00:00:00.000Z"]
+  with_tool(() => {
+    _ = main_host().run_function(() => store.save("store", earlier) catch e { panic("{e}") })
+    expect rows("{satellite} {point}") == expected
+
+    // The second value is long enough to make a checkpoint.
+    for seconds, value in ["1", "1".repeat(5 << 20)] {
+      expect send(frame(1, seconds, "\"dump\":{value}")).exit_code == 0
+      expect rows(satellite) == expected
+    }
   })
 }
 

@@ -56,6 +56,28 @@ test "any frame is read as it was written" (
   expect decode(line) == Frame { satellite, time, station, heard_at, values }
 }
 
+table Letter  | text: Str   | escaped: Str {
+  one_byte    | "a"         | `\u0061`
+  two_bytes   | "é"         | `\u00e9`
+  three_bytes | "€"         | `\u20ac`
+  four_bytes  | "\u{1f6f0}" | `\ud83d\udef0`
+}
+
+test "any name is limited by its bytes of UTF-8, however it's written" {
+  replaced = each(`"cube"`, `"oslo"`, `"amps"`)
+  (letter, size) = (each(Letter.all), each(196..=204))
+  (count, padding) = (size / letter.text.size, "x".repeat(size % letter.text.size))
+  written = each(letter.text, letter.escaped).repeat(count) + padding
+  frame = decode(sample.replace(replaced, "\"{written}\"")) catch e {
+    expect size > 200 and e.message.ends_with(" can't be longer than 200 bytes")
+    return
+  }
+
+  expect size <= 200
+  names = [frame.satellite, frame.station] + frame.values.keys()
+  expect names.has(letter.text.repeat(count) + padding)
+}
+
 table Mistake      | good: Str    | bad: Str                 | message: Str {
   no_reboots       | `"reboots"`  | `"boots"`                | "reboots is needed"
   negative_reboots | ": 3,"       | ": -1,"                  | "reboots must be at least 0"

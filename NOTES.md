@@ -14,6 +14,7 @@ None.
    was confirmed is there in full or not at all.
 6. A stream of queries can't keep an upload waiting, nor a stream of uploads a query.
 7. A query of a healthy store never fails because an upload is running.
+8. No upload adds a name of over 200 bytes, and that limit refuses no frame that keeps to it.
 
 ## Other rules
 - A duplicate is the same frame from the same station, heard at the same time. Another station's
@@ -27,6 +28,9 @@ None.
 - `heard_at` is RFC 3339 with a time zone. It's kept to the microsecond, and shown in UTC.
 - Names can't be empty, and are compared exactly, so `Cube` and `cube` are two satellites. A name
   with half of a surrogate pair, such as `"\ud800"`, is refused.
+- The refusal of a name of over 200 bytes gives its kind and the limit, and doesn't repeat the name.
+- A store that already has longer names still opens, answers queries for them, and keeps them. No
+  frame can carry such a satellite or point, so those values are never updated.
 - A value is kept as it was written, so `7.9` and `7.90` differ. A point's kind of value may change.
 - A null value, or a point that's named twice in a frame, is refused. Leave out a point with no value.
 - Blank lines and a frame's unknown fields are skipped.

@@ -3,18 +3,18 @@ pub module
 
 import json { Json }
 import ordering/latest { Frame }
-import ordering/readings { Count, Name, OnboardTime }
+import ordering/readings { Count, OnboardTime, ShortName }
 
 pub data InvalidFrame { message: Text }
 
 // Other fields are skipped, since stations add their own, such as the signal's strength.
 data Line {
-  satellite: Name,
+  satellite: ShortName,
   reboots: Count,
   seconds: Count,
-  station: Name,
+  station: ShortName,
   heard_at: Moment,
-  points: Map<Name, Value>?,
+  points: Map<ShortName, Value>?,
 }
 
 Line is Json
@@ -36,9 +36,19 @@ spec fn is_frame_of(frame: Frame, line: Line) -> Bool {
     and frame.time.seconds == line.seconds
     and frame.heard_at == line.heard_at
     and line.points is some(points)
-    and every point: Name {
+    and every point: ShortName {
       frame.values.get(point) == points.get(point).map(value => value.json())
     }
+}
+
+fn explain(mistake: json.Error) -> Text {
+  reason = "{mistake.reason}"
+
+  // This is how json refuses a Map's key. The path ends with that key, so it's left out.
+  if reason.strip_prefix("its name ") is some(rule) { return "a point's name {rule}" }
+
+  subject = if mistake.path.is_empty() { "a frame" } else { mistake.path }
+  "{subject} {reason}"
 }
 
 pub fn decode(text: [u8]) -> Frame fails InvalidFrame {
@@ -54,8 +64,7 @@ pub fn decode(text: [u8]) -> Frame fails InvalidFrame {
 
   // `json.decode` would read half a surrogate pair as U+FFFD, and so take two names for one.
   line = json.decode_strict<Line>(text, ignores_unknown_names: true) catch e {
-    subject = if e.path.is_empty() { "a frame" } else { e.path }
-    fail InvalidFrame { message: "{subject} {e.reason}" }
+    fail InvalidFrame { message: explain(e) }
   }
 
   points = line.points else fail InvalidFrame { message: "points is needed" }

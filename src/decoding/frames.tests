@@ -40,11 +40,11 @@ fn Scalar.written(self) -> Text {
 type Micros = Int where 0 <= it < 253_402_300_800_000_000
 
 test "any frame is read as it was written" (
-  satellite: Name,
-  station: Name,
+  satellite: ShortName,
+  station: ShortName,
   time: OnboardTime,
   micros: Micros,
-  points: Map<Name, Scalar>,
+  points: Map<ShortName, Scalar>,
 ) {
   heard_at = Moment.checked_from_micros(micros) else panic("it's in range")
   values = Map.of_pairs(points.map((point, value) => (point, value.written())))
@@ -90,7 +90,7 @@ table Mistake      | good: Str    | bad: Str                 | message: Str {
   list_value       | "7.90"       | "[7]"                    | "points.volts must be a number, a string, true or false"
   object_value     | "7.90"       | `{"raw": 7}`             | "points.volts must be a number, a string, true or false"
   no_satellite     | `"cube"`     | `""`                     | "satellite can't be empty"
-  no_point_name    | `"volts"`    | `""`                     | "points. its name can't be empty"
+  no_point_name    | `"volts"`    | `""`                     | "a point's name can't be empty"
   negative_seconds | "120"        | "-1"                     | "seconds must be at least 0"
   no_seconds       | `"seconds"`  | `"uptime"`               | "seconds is needed"
   no_heard_at      | `"heard_at"` | `"heard"`                | "heard_at is needed"

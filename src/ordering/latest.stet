@@ -1,17 +1,17 @@
 // The table of each telemetry point's latest reading.
 pub module
 
-import ./readings { Name, OnboardTime, Reading }
+import ./readings { Name, OnboardTime, Reading, ShortName }
 
 pub data PointId { satellite: Name, point: Name }
 
 // A decoded beacon frame, as one station heard it.
 pub data Frame {
-  satellite: Name,
+  satellite: ShortName,
   time: OnboardTime,
-  station: Name,
+  station: ShortName,
   heard_at: Moment,
-  values: Map<Name, Text>,
+  values: Map<ShortName, Text>,
 }
 
 // What this frame says about a point, if it carries that point.

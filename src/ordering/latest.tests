@@ -1,6 +1,11 @@
 import ./readings { Count }
 
-fn frame(satellite: Name, reboots: Count, seconds: Count, values: List<(Name, Text)>) -> Frame {
+fn frame(
+  satellite: ShortName,
+  reboots: Count,
+  seconds: Count,
+  values: List<(ShortName, Text)>,
+) -> Frame {
   Frame {
     satellite,
     time: OnboardTime { reboots, seconds },

@@ -36,6 +36,7 @@ pub fn same_frames_leave_the_same_state(first: [Frame], second: [Frame]) -> Bool
   proved require every frame in second { first.has(frame) }
   claim result
 
+  prove every id: PointId { best(first, id) == best(second, id) }
   after(first).readings == after(second).readings
 }
 

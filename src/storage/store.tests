@@ -1,12 +1,12 @@
 import file_details
 import system { FakeDisk }
 import ordering/latest { Frame, PointId }
-import ordering/readings { Count, Name, OnboardTime }
+import ordering/readings { Count, OnboardTime, ShortName }
 import server/scenarios {
   check_all_or_nothing, check_concurrent, main_host, power_loss, run_command,
 }
 
-fn batch(seconds: Count, point: Name, value: Str) -> Latest {
+fn batch(seconds: Count, point: ShortName, value: Str) -> Latest {
   var table = Latest.new()
   table.apply(Frame {
     satellite: "cube",

@@ -1,8 +1,8 @@
 // These tests run the real main on a simulated machine.
 import ordering/readings { OnboardTime, Reading }
 import server/scenarios {
-  CommandResult, check_all_or_nothing, check_concurrent, main_host, power_loss, run_command,
-  set_disk_fault, start_command, wait, write_file,
+  CommandResult, check_all_or_nothing, check_concurrent, main_host, power_loss, read_file_bytes,
+  run_command, set_disk_fault, start_command, wait, write_file,
 }
 
 // The log says this when an upload makes the store, which gives away a mistyped folder.
@@ -167,6 +167,25 @@ test "a store whose files were emptied isn't taken for a new one" with scenarios
 
     for answer in [run_command("-s store latest"), send(frame(3, 90_000, `"volts":6.1`))] {
       expect answer.exit_code == 3 and answer.stdout == ""
+    }
+  })
+}
+
+test "a copy that's cut to a few bytes is reported as damaged, and left alone" with scenarios {
+  (first_size, second_size) = each((1, 0), (8, 0), (15, 0), (16, 0), (15, 15))
+  with_tool(() => {
+    _ = send(frame(4, 10, `"volts":7.9`))
+    files = [("0", first_size), ("1", second_size), ("end", 99)].map(((suffix, size)) => {
+      whole = read_file_bytes("store/telemetry.{suffix}") else panic("an upload makes it")
+      ("copy/telemetry.{suffix}", copy whole.first_items(size))
+    })
+
+    for (path, contents) in files { write_file(path, contents) }
+
+    for command in ["latest", "upload"] {
+      answer = run_command("-s copy {command}", input: frame(3, 10, `"volts":6.1`, "perth"))
+      expect answer.exit_code == 3 and answer.stdout == "" and answer.stderr.contains("damaged")
+      for (path, contents) in files { expect read_file_bytes(path) == contents }
     }
   })
 }

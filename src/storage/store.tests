@@ -170,6 +170,35 @@ test "whatever a store's files lose, it's refused or has all that was confirmed"
   }
 }
 
+fn store_files() -> Map<Text, List<u8>> {
+  Map.of(["0", "1", "end"], suffix => (Text(suffix), io.read("store/telemetry.{suffix}")))
+}
+
+// Both commands have to refuse the store as damaged, and leave its files as they are.
+fn expect_refused() {
+  files = store_files()
+  expect load("store") fails error.Error { cause: :damaged, .. }
+  expect save("store", batch(4, "volts", "6.1")) fails error.Error { cause: :damaged, .. }
+  expect store_files() == files
+}
+
+test "a log that's cut anywhere before the end that was noted is refused"
+    with Fs, Disk, FileInfo, FileControl = FakeDisk.new() {
+  in_use = each(0, 1)
+  idle_size = each(0..=64)
+  make_store_in_file(in_use)
+  _ = save("store", batch(5, "volts", "7.9"))
+  whole = io.read(log_file("store", in_use))
+  idle = io.read(log_file("store", 1 - in_use))
+  Fs.write_file("store/telemetry.{1 - in_use}", idle.first_items(idle_size))
+
+  last_value = whole.find_bytes("7.9") else panic("it was saved")
+  for size in 0..=last_value {
+    Fs.write_file("store/telemetry.{in_use}", whole[..size])
+    expect_refused()
+  }
+}
+
 test "every record of a long log is replayed"
     with Fs, Disk, FileInfo, FileControl = FakeDisk.new() {
   var expected = Latest.new(), log = wal.open_blocking("store", log_name, _ => true)

@@ -15,6 +15,7 @@ None.
 6. A stream of queries can't keep an upload waiting, nor a stream of uploads a query.
 7. A query of a healthy store never fails because an upload is running.
 8. No upload adds a name of over 200 bytes, and that limit refuses no frame that keeps to it.
+9. A log that lacks uploads which its telemetry.end records is refused, however short its files are.
 
 ## Other rules
 - A duplicate is the same frame from the same station, heard at the same time. Another station's
@@ -46,8 +47,8 @@ None.
 - A query may show an upload that was cut off after its write, and syncs that upload first. But if
   the disk had already failed to sync it, a power loss before the next upload takes those values
   back. Nothing confirmed is lost.
-- A store that lacks one of its two log files, or has telemetry.end but an empty log, is refused as
-  damaged. To start again, remove the whole folder.
+- A store that lacks one of its two log files, or breaks rule 9, is refused as damaged, and its log
+  is left as it was. To start again, remove the whole folder.
 - telemetry.end notes how long the log is. If a copy cuts the log short and also loses that note,
   the store can open without its last uploads, as after a crash. If the log and the note are both
   gone, an upload starts a new log, and says so. So check each copy.

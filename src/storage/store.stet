@@ -13,16 +13,22 @@ const log_name = "telemetry"
 
 fn log_file(folder: Path, number: Int) -> Path { "{folder}/{log_name}.{number}" }
 
+// While neither file is longer than this, the log takes itself for a new one and ignores its note.
+// No file that holds an upload is so short.
+const max_new_file_bytes = 16
+
 // Returns whether the log has been begun, and fails if it has been lost since. The log itself would
-// take a missing file, or two empty ones, for a start that was cut off, and make them again.
+// take a missing file, or two very short ones, for a start that was cut off, and make them again.
 fn is_log_begun(folder: Path) -> Bool {
   sizes = [0, 1].map(number => io.stat(log_file(folder, number))?.size)
-  is_begun = sizes.any(size => size is some(bytes) and bytes > 0)
+  longest = max(sizes[0] else 0, sizes[1] else 0)
+  is_begun = longest > 0
 
   // Both files are made before either is written to, and the log's length is noted after that.
-  is_lost = if is_begun { sizes.has(none) } else { io.exists("{folder}/{log_name}.end") }
+  is_lost = (is_begun and sizes.has(none))
+    or (longest <= max_new_file_bytes and io.exists("{folder}/{log_name}.end"))
   if is_lost {
-    fail error.failed("a file of the log is missing or empty", :damaged, :store)
+    fail error.failed("the log is damaged: a file is missing or cut short", :damaged, :store)
   }
 
   is_begun

@@ -199,6 +199,17 @@ test "a log that's cut anywhere before the end that was noted is refused"
   }
 }
 
+// A copy that's made while uploads go on can get this, since it takes telemetry.end last.
+test "a log from before a checkpoint is refused with a note from after it"
+    with Fs, Disk, FileInfo, FileControl = FakeDisk.new() {
+  _ = save("store", batch(1, "volts", "7.7"))
+  earlier = store_files()
+  _ = save("store", batch(5, "volts", "7.8"), checkpoint_bytes: 1)
+  _ = save("store", batch(6, "volts", "7.9"))
+  for suffix in ["0", "1"] { Fs.write_file("store/telemetry.{suffix}", earlier[suffix]) }
+  expect_refused()
+}
+
 test "every record of a long log is replayed"
     with Fs, Disk, FileInfo, FileControl = FakeDisk.new() {
   var expected = Latest.new(), log = wal.open_blocking("store", log_name, _ => true)

@@ -210,6 +210,56 @@ test "a log from before a checkpoint is refused with a note from after it"
   expect_refused()
 }
 
+data Snapshot { files: Map<Text, List<u8>>, stored: Latest }
+
+// Returns the store as it was at first and after each upload. Every other one makes a checkpoint.
+fn make_history(in_use: Int) -> List<Snapshot> {
+  make_store_in_file(in_use)
+  var history: List<Snapshot> = [Snapshot { files: store_files(), stored: load("store") }]
+  for seconds in 5..15 {
+    // A checkpoint isn't due until the log has doubled, so the values get longer.
+    value = if seconds % 2 == 0 { "7".repeat(8 << seconds) } else { "7.9" }
+    _ = save("store", batch(seconds, "volts", value), if seconds % 2 == 0 { 1 } else { 4 << 20 })
+    history.push(Snapshot { files: store_files(), stored: load("store") })
+  }
+
+  history
+}
+
+test "with a note from any other time, a log is refused just if it's behind the note"
+    with Fs, Disk, FileInfo, FileControl = FakeDisk.new() {
+  history = make_history(each(0, 1))
+  for log_time, log in history {
+    for other in history {
+      note = other.files["end"]
+      for suffix, contents in log.files { Fs.write_file("store/telemetry.{suffix}", contents) }
+      Fs.write_file("store/telemetry.end", note)
+
+      // An upload that ends with a checkpoint leaves the note as it was.
+      noted_time = history.find_where(past => past.files["end"] == note) else panic("it's there")
+      if log_time < noted_time {
+        expect_refused()
+      } else {
+        expect load("store").readings == log.stored.readings
+      }
+    }
+  }
+}
+
+test "a note that's garbled, as by a power loss, doesn't make a whole log look damaged"
+    with Fs, Disk, FileInfo, FileControl = FakeDisk.new() {
+  make_store_in_file(each(0, 1))
+  _ = save("store", batch(5, "volts", "7.9"))
+  confirmed = load("store").readings
+  note = io.read("store/telemetry.end")
+  for at in 0..note.size {
+    for rest in [concat([]), concat(["9", note[at + 1..]]), concat(["\0", note[at + 1..]])] {
+      Fs.write_file("store/telemetry.end", concat([note[..at], rest]))
+      expect load("store").readings == confirmed
+    }
+  }
+}
+
 test "every record of a long log is replayed"
     with Fs, Disk, FileInfo, FileControl = FakeDisk.new() {
   var expected = Latest.new(), log = wal.open_blocking("store", log_name, _ => true)

@@ -6,12 +6,16 @@ import io
 import tasks
 import ordering/latest { Latest, PointId, covers, winner }
 import server/wal
+import ./generations
 import ./records
 import ./turns
 
 const log_name = "telemetry"
 
 fn log_file(folder: Path, number: Int) -> Path { "{folder}/{log_name}.{number}" }
+
+// The log notes its length here when it's closed.
+fn note_file(folder: Path) -> Path { "{folder}/{log_name}.end" }
 
 // While neither file is longer than this, the log takes itself for a new one and ignores its note.
 // No file that holds an upload is so short.
@@ -26,12 +30,22 @@ fn is_log_begun(folder: Path) -> Bool {
 
   // Both files are made before either is written to, and the log's length is noted after that.
   is_lost = (is_begun and sizes.has(none))
-    or (longest <= max_new_file_bytes and io.exists("{folder}/{log_name}.end"))
+    or (longest <= max_new_file_bytes and io.exists(note_file(folder)))
   if is_lost {
     fail error.failed("the log is damaged: a file is missing or cut short", :damaged, :store)
   }
 
+  if is_older_than_note(folder) {
+    fail error.failed("the log is damaged: it's older than telemetry.end", :damaged, :store)
+  }
+
   is_begun
+}
+
+// Whether the note was written after a checkpoint that neither file has.
+fn is_older_than_note(folder: Path) -> Bool {
+  noted = generations.of_note(note_file(folder)) else return false
+  [0, 1].all(number => generations.of_log_file(log_file(folder, number)) < noted)
 }
 
 // Replays the log into `known`, and makes the log if there's none.

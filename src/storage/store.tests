@@ -89,6 +89,13 @@ test "a query only needs permission to read" with Fs, Disk, FileInfo, FileContro
   expect not is_answered and Clock.monotonic() - started >= 1s
 }
 
+test "a query doesn't need permission to read the note"
+    with Fs, Disk, FileInfo, FileControl = FakeDisk.new() {
+  _ = save("store", batch(5, "volts", "7.9"))
+  file_details.chmod(note_file("store"), 0)
+  expect load("store").readings == batch(5, "volts", "7.9").readings
+}
+
 test "a store with no gate is read, and the next upload gives it one"
     with Fs, Disk, FileInfo, FileControl = FakeDisk.new() {
   _ = save("store", batch(5, "volts", "7.9"))
@@ -326,6 +333,18 @@ test "what a query has shown survives a power loss, whichever file the log is in
     expect shown.exit_code == 0
     power_loss()
     expect run_command("") == shown
+  })
+}
+
+// Some of these uploads end with a checkpoint, and one writes a note after that.
+test "whatever fails in a run of uploads, the store isn't then taken for a bad copy"
+    with scenarios {
+  set_time_limit(120s)
+  scenarios.run(checkpointing_tool, autostart: false, () => {
+    simulate(() => for point in ["mode", "volts", "amps"] { _ = run_command(point) })
+    power_loss()
+    expect run_command("spin").exit_code == 0
+    expect run_command("").stdout.contains("spin")
   })
 }
 

@@ -5,6 +5,7 @@ It runs the built program, $PROGRAM, in an empty folder.
 """
 import json
 import os
+import random
 import resource
 import subprocess
 
@@ -35,6 +36,25 @@ frame["points"] = dict.fromkeys(POINTS, 1)
 subprocess.run(BEACON + ["upload"], check=True, input=json.dumps(frame), text=True)
 listing, listing_seconds = query([])
 
-answer, seconds = query(POINTS)
-assert answer.stdout == listing.stdout
-assert seconds < MAX_RATIO * listing_seconds, f"{seconds:.2f} s against {listing_seconds:.2f} s"
+rng = random.Random(1)
+cases = {
+    "all": POINTS,
+    "all, shuffled": rng.sample(POINTS, len(POINTS)),
+    "some": rng.sample(POINTS, 10_000),
+    "some, repeated": rng.choices(POINTS, k=len(POINTS)),
+    "one, repeated": POINTS[-1:] * len(POINTS),
+    "all, and then an unknown one": POINTS + ["amps"],
+    "only unknown ones": [f"q{n}" for n in range(len(POINTS))],
+}
+too_slow = []
+for case, names in cases.items():
+    answer, seconds = query(names)
+    is_known = set(names) <= set(POINTS)
+    shown = [row.split()[1] for row in answer.stdout.splitlines()[1:]]
+    assert (answer.returncode, shown) == ((0, sorted(set(names))) if is_known else (1, [])), case
+    if set(names) == set(POINTS):
+        assert answer.stdout == listing.stdout, case
+    if seconds > MAX_RATIO * listing_seconds:
+        too_slow.append(f"{case}: {seconds:.2f} s")
+
+assert not too_slow, f"listing took {listing_seconds:.2f} s, but {too_slow}"

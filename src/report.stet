@@ -39,14 +39,18 @@ pub fn select(known: Latest, satellite: Text?, points: [Text]) -> List<PointId> 
   name = satellite else return known.readings.keys()
   ids = known.readings.keys().filter(id => id.satellite == name)
   if ids.is_empty() { fail NeverHeard { subject: show_name(name) } }
+  if points.is_empty() { return ids }
 
+  heard = Set.of(ids.map(id => id.point[..]))
   for point in points {
-    if not ids.any(id => id.point == point) {
+    if not heard.has(point) {
       fail NeverHeard { subject: "{show_name(point)} of {show_name(name)}" }
     }
   }
 
-  ids.filter(id => points.is_empty() or points.has(id.point))
+  asked_for = Set.of(points)
+  prove every id: PointId { asked_for.has(id.point) == points.has(id.point) }
+  ids.filter(id => asked_for.has(id.point))
 }
 
 // The rows are sorted, because the table's own order shows which frames arrived first.

@@ -110,6 +110,19 @@ test "a mistake is refused, and its field is named" {
   expect false
 }
 
+test "NaN and Infinity are refused with advice that works" {
+  (number, place) = (each("NaN", "Infinity", "-Infinity"), each("7.90", "true", "120", "-97"))
+  line = sample.replace(place, number)
+  expect decode(sample.replace(`"volts": 7.90 ,`, "")).values.size == 4
+  _ = decode(line) catch e {
+    advice = "which doesn't allow NaN or Infinity (if it's a point's value, leave the point out)"
+    expect e.message.starts_with("a frame must be JSON, {advice}, but has one at ")
+    return
+  }
+
+  expect false
+}
+
 test "a damaged line is read or refused, and never panics" (position: u16, new_byte: u8?) {
   var line = copy sample.bytes
   index = Int(position) % line.size

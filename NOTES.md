@@ -33,7 +33,8 @@ None.
 - A store that already has longer names still opens, answers queries for them, and keeps them. No
   frame can carry such a satellite or point, so those values are never updated.
 - A value is kept as it was written, so `7.9` and `7.90` differ. A point's kind of value may change.
-- A null value, or a point that's named twice in a frame, is refused. Leave out a point with no value.
+- A value of null, NaN or Infinity, or a point that's named twice in a frame, is refused. Leave out
+  a point with no value.
 - Blank lines and a frame's unknown fields are skipped.
 - An upload stops at its first invalid frame, and names the file and the line.
 - A point counts as updated if anything about it changed, even just the station that's credited.

@@ -42,7 +42,11 @@ spec fn is_frame_of(frame: Frame, line: Line) -> Bool {
 }
 
 fn explain(mistake: json.Error) -> Text {
-  reason = "{mistake.reason}"
+  // This is json's advice for NaN or Infinity, but a null is refused here too.
+  reason = "{mistake.reason}".replace(
+    "send null or a string",
+    "if it's a point's value, leave the point out",
+  )
 
   // This is how json refuses a Map's key. The path ends with that key, so it's left out.
   if reason.strip_prefix("its name ") is some(rule) { return "a point's name {rule}" }

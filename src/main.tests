@@ -266,6 +266,14 @@ test "a query can name a satellite, and some of its points" with scenarios {
   })
 }
 
+test "a satellite that has only sent empty frames isn't said to have sent none" with scenarios {
+  with_tool(() => {
+    expect send(frame(1, 1, "", satellite: "arc")).stdout == "confirmed 1 frame, 0 points updated\n"
+    expect run_command("-s store latest arc")
+      == CommandResult { exit_code: 1, stderr: "beacon: no value is known for arc\n" }
+  })
+}
+
 test "a query's names are matched exactly" with scenarios {
   names = ["Cube", "cub", "cube", "cube2", "mycube"]
   with_tool(() => {

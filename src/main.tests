@@ -351,6 +351,26 @@ test "any uploads match a model, and so do their frames reversed or sent again" 
   })
 }
 
+test "any named query is answered, or says just which name has no value" (history: List<Heard>)
+    with scenarios {
+  with_tool(() => {
+    _ = send(history.map(heard => heard.line()).join(""))
+    for satellite in ["false", "true"] {
+      known = model_rows(history).filter(row => row.starts_with(satellite))
+      for point in ["", "amps", "volts"] {
+        expected = known.filter(row => row.starts_with("{satellite} {point}"))
+        if expected.is_empty() {
+          subject = if known.is_empty() { Text(satellite) } else { "{point} of {satellite}" }
+          expect run_command("-s store latest {satellite} {point}")
+            == CommandResult { exit_code: 1, stderr: "beacon: no value is known for {subject}\n" }
+        } else {
+          expect rows("{satellite} {point}") == expected
+        }
+      }
+    }
+  })
+}
+
 // Two passes, each of which has news for the store and for the other.
 fn write_passes() {
   write_file("first", frame(1, 50, `"volts":7.1,"amps":0.1`) + frame(2, 5, `"mode":"safe"`))

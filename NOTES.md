@@ -44,7 +44,8 @@ None.
   two spaces in a row or a leading quote, as in `"cube "` or `"cube\u200e"`. Such characters are
   escaped in a value too. Letters that look alike, such as a Latin and a Cyrillic e, aren't marked.
 - A row with a name or a value of over 200 bytes is shown in full, but isn't lined up with the others.
-- A query that names anything unknown prints no rows.
+- A query that names anything unknown prints no rows, and says "no value is known for arc", or
+  "no value is known for amps of cube". A satellite that has only sent empty `points` is unknown.
 - A query may show an upload that was cut off after its write, and syncs that upload first. But if
   the disk had already failed to sync it, a power loss before the next upload takes those values
   back. Nothing confirmed is lost.

@@ -22,7 +22,7 @@ Options is cli.Cli { store as "-s --store FOLDER", command as "COMMAND" }
 
 table Problem      | exit_code: u8 {
   invalid_frame    | 1
-  never_heard      | 1
+  no_value         | 1
   unreadable_input | 2
   store_failed     | 3
   output_lost      | 4
@@ -155,7 +155,7 @@ fn query(folder: Path, satellite: Text?, points: [Text]) -> Text {
   }
 
   ids = report.select(known, satellite, points) catch e {
-    fail Failure { problem: :never_heard, message: "no frame has been uploaded for {e.subject}" }
+    fail Failure { problem: :no_value, message: "no value is known for {e.subject}" }
   }
 
   report.format(known, ids)

@@ -255,14 +255,12 @@ test "a query can name a satellite, and some of its points" with scenarios {
     ]
 
     expect run_command("-s store latest dove")
-      == CommandResult { exit_code: 1, stderr: "beacon: no frame has been uploaded for dove\n" }
-    expect run_command("-s store latest cube volts spin") == CommandResult {
-      exit_code: 1,
-      stderr: "beacon: no frame has been uploaded for spin of cube\n",
-    }
+      == CommandResult { exit_code: 1, stderr: "beacon: no value is known for dove\n" }
+    expect run_command("-s store latest cube volts spin")
+      == CommandResult { exit_code: 1, stderr: "beacon: no value is known for spin of cube\n" }
 
     expect run_command("-s store latest cube\u{200e}").stderr
-      == "beacon: no frame has been uploaded for \"cube\\u200e\"\n"
+      == "beacon: no value is known for \"cube\\u200e\"\n"
   })
 }
 

@@ -9,7 +9,7 @@ const headings: List<Text> = [
 
 const max_aligned_bytes = 200
 
-pub data NeverHeard { subject: Text }
+pub data NoValue { subject: Text }
 
 pub spec fn is_asked_for(id: PointId, satellite: Text?, points: [Text]) -> Bool {
   if satellite is some(name) {
@@ -38,13 +38,13 @@ pub fn select(known: Latest, satellite: Text?, points: [Text]) -> List<PointId> 
 
   name = satellite else return known.readings.keys()
   ids = known.readings.keys().filter(id => id.satellite == name)
-  if ids.is_empty() { fail NeverHeard { subject: show_name(name) } }
+  if ids.is_empty() { fail NoValue { subject: show_name(name) } }
   if points.is_empty() { return ids }
 
   heard = Set.of(ids.map(id => id.point[..]))
   for point in points {
     if not heard.has(point) {
-      fail NeverHeard { subject: "{show_name(point)} of {show_name(name)}" }
+      fail NoValue { subject: "{show_name(point)} of {show_name(name)}" }
     }
   }
 

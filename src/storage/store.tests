@@ -298,7 +298,7 @@ test "checkpoints keep the log small, and keep points that haven't changed since
 }
 
 // With no arguments, this prints the store. With a point's name, it saves a reading that's long
-// enough to make a checkpoint due.
+// enough to make a checkpoint due in a small store.
 fn checkpointing_tool() -> u8 {
   {
     if Env.args().first() is some(point) {
@@ -313,9 +313,22 @@ fn checkpointing_tool() -> u8 {
   0
 }
 
+// A checkpoint isn't due until the log has grown by the size of the last one, so a test of
+// checkpoints has to start small.
+fn start_small_store(in_file: Int) {
+  main_host().run_function(() => make_store_in_file(in_file) catch e { panic("{e}") })
+}
+
+test "the tool for these tests does make a checkpoint" with scenarios {
+  scenarios.run(checkpointing_tool, autostart: false, () => {
+    start_small_store(each(0, 1))
+    expect run_command("volts").stderr.contains("the log was rewritten")
+  })
+}
+
 test "whatever fails during a checkpoint, nothing that was confirmed is lost" with scenarios {
   scenarios.run(checkpointing_tool, autostart: false, () => {
-    expect run_command("mode").exit_code == 0
+    start_small_store(in_file: each(0, 1))
 
     // Which of the log's files holds the table depends on whether the checkpoint was finished.
     check_all_or_nothing("volts", reads: [""], ignored_files: [
@@ -327,7 +340,7 @@ test "whatever fails during a checkpoint, nothing that was confirmed is lost" wi
 test "what a query has shown survives a power loss, whichever file the log is in" with scenarios {
   number = each(0, 1)
   scenarios.run(checkpointing_tool, autostart: false, () => {
-    main_host().run_function(() => make_store_in_file(number) catch e { panic("{e}") })
+    start_small_store(in_file: number)
     simulate(() => _ = run_command("volts"))
     shown = run_command("")
     expect shown.exit_code == 0
@@ -352,7 +365,7 @@ test "a checkpoint doesn't disturb a query or another upload" with scenarios {
   set_time_limit(120s)
   (first, second) = each(("volts", ""), ("", "volts"), ("volts", "amps"))
   scenarios.run(checkpointing_tool, autostart: false, () => {
-    expect run_command("mode").exit_code == 0
+    start_small_store(in_file: each(0, 1))
     check_concurrent(first, second, reads: [""])
   })
 }

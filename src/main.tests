@@ -1,4 +1,5 @@
 // These tests run the real main on a simulated machine.
+import sim
 import ordering/readings { OnboardTime, Reading }
 import server/scenarios {
   CommandResult, check_all_or_nothing, check_concurrent, main_host, power_loss, read_file_bytes,
@@ -474,6 +475,37 @@ test "queries run side by side, but don't overtake an upload that's waiting" wit
 
     expect uploading.wait_for_exit(1s) == 0 and late_query.wait_for_exit(1s) == 0
     expect late_query.stdout().contains(" 7.1 ")
+  })
+}
+
+// Takes an upload's turn if that's free, and leaves the log unreadable until the turn ends.
+fn spoil_log_for_a_turn() {
+  _turn = io.lock("store/", wait: 0s) catch io.Error { reason: :busy, .. } { return }
+  log = io.open_to_write("store/telemetry.0")
+  contents = log.read_all()
+  log.resize(0)
+  wait(2s)
+  log.add(contents)
+}
+
+test "a query never looks at the log during an upload's turn, wherever that begins" with scenarios {
+  with_tool(() => {
+    _ = send(frame(1, 1, `"volts":7.0`))
+    var operation = 1
+    loop {
+      // The query is paused before each of its file operations, and goes on after a second.
+      (shown, spoiled) = sim.pause_at_file_operation(
+        operation,
+        1s,
+        () => rows(),
+        _ => main_host().run_function(() => spoil_log_for_a_turn() catch e { panic("{e}") }),
+      )
+      expect shown == ["cube volts 7.0 1 1 oslo 2027-01-07T08:00:00.000Z"]
+      if spoiled is none { break }
+      operation += 1
+    }
+
+    expect operation > 10
   })
 }
 

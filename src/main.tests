@@ -400,14 +400,21 @@ test "whatever fails in the upload that makes the store, it can be run again" wi
   })
 }
 
+// Whether the log still has a record that the disk failed to sync. That's the one case in which a
+// power loss may take back what a query has shown.
+fn has_failed_sync() -> Bool { main_host().edit_disk(disk => disk.has_lost_writes()) }
+
 test "what a query has shown survives a power loss, even if its upload was cut off" with scenarios {
   with_tool(() => {
     write_passes()
     expect run_command("-s store upload first").exit_code == 0
+    confirmed = rows()
     simulate(() => _ = run_command("-s store upload second"))
+    may_go_back = has_failed_sync()
     shown = rows()
     power_loss()
-    expect rows() == shown
+    kept = rows()
+    expect kept == shown or (may_go_back and kept == confirmed)
   })
 }
 
@@ -421,6 +428,7 @@ test "an upload that's killed after a failed sync only lasts if it's sent again"
     confirmed = rows()
     faults = "error(Disk.sync_yielding, 2, failed(other)), crash(Disk.truncate_and_reopen, 2), late_power_loss(after_failed_sync, 1)"
     expect simulate(replay: faults, () => run_command("-s store upload second")).stdout == ""
+    expect has_failed_sync()
 
     if is_sent_again { expect run_command("-s store upload second").exit_code == 0 }
     shown = rows()
@@ -434,9 +442,12 @@ test "what a query has shown of a new store survives a power loss" with scenario
   with_tool(() => {
     write_passes()
     simulate(() => _ = run_command("-s store upload first"))
+    may_go_back = has_failed_sync()
     shown = run_command("-s store latest").stdout
     power_loss()
-    if shown.contains("cube") { expect run_command("-s store latest").stdout == shown }
+    if shown.contains("cube") {
+      expect run_command("-s store latest").stdout == shown or (may_go_back and rows().is_empty())
+    }
   })
 }
 

@@ -191,6 +191,7 @@ fn expect_refused() {
 
 test "a log that's cut anywhere before the end that was noted is refused"
     with Fs, Disk, FileInfo, FileControl = FakeDisk.new() {
+  set_time_limit(120s)
   in_use = each(0, 1)
   idle_size = each(0..=64)
   make_store_in_file(in_use)

@@ -51,9 +51,10 @@ None.
   back. Nothing confirmed is lost.
 - A store that lacks one of its two log files, or breaks rule 9, is refused as damaged, and its log
   is left as it was. To start again, remove the whole folder.
-- telemetry.end notes how long the log is. If a copy cuts the log short and also loses that note,
-  the store can open without its last uploads, as after a crash. If the log and the note are both
-  gone, an upload starts a new log, and says so. So check each copy.
+- telemetry.end notes how long the log is, except after an upload that ends with a checkpoint. If a
+  copy cuts the log short and also loses that note, the store can open without its last uploads, as
+  after a crash. If the log and the note are both gone, an upload starts a new log, and says so. So
+  check each copy.
 - The store's files start out private to the user who made them. A query only needs to read them,
   but it's refused if the disk won't sync them.
 - An upload makes an empty folder, gate, in the store. A query that may not read and search it is

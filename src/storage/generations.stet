@@ -6,8 +6,7 @@ import io
 // The first line of each file ends within this many bytes.
 const first_line_bytes = 128
 
-// The generation that telemetry.end describes. Its line is "CHECKSUM LENGTH COUNT GENERATION
-// START".
+// The note is one line, "CHECKSUM LENGTH COUNT GENERATION START".
 internal fn of_note(path: Path) -> Int? {
   // The log also does without a note that the user may not read.
   words = first_line_words(path) catch io.Error { reason: :missing | :denied, .. } { return none }
@@ -15,7 +14,8 @@ internal fn of_note(path: Path) -> Int? {
   generation.to_int()
 }
 
-// After a checkpoint, the file that's in use begins with "CHECKSUM #GENERATION START".
+// After a checkpoint, the file that's in use begins with "CHECKSUM #GENERATION START". Any other
+// file counts as the first generation.
 internal fn of_log_file(path: Path) -> Int {
   words = first_line_words(path)
   words.first()?.strip_prefix("#")?.to_int() else 1

@@ -36,7 +36,11 @@ fn is_log_begun(folder: Path) -> Bool {
   }
 
   if is_older_than_note(folder) {
-    fail error.failed("the log is damaged: it's older than telemetry.end", :damaged, :store)
+    fail error.failed(
+      "the log is damaged: it lacks uploads that telemetry.end records",
+      :damaged,
+      :store,
+    )
   }
 
   is_begun

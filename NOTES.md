@@ -6,16 +6,24 @@ None.
 ## Rules that must always hold
 1. A late frame never replaces a newer value. Newer means a higher reboot count, or the same count
    and more seconds, so a later boot wins even when its seconds are smaller.
-2. A newer frame always shows, with the station that heard it and when. It touches only the points
-   that it carries, of its own satellite.
+2. A newer frame that no withdrawal matches always shows, with the station that heard it and when.
+   It touches only the points that it carries, of its own satellite.
 3. The same frames leave the same state, in any order and however they're split into uploads.
-4. A duplicate frame changes nothing.
-5. After a crash, the store has exactly what was confirmed. An upload that was cut off before it
-   was confirmed is there in full or not at all.
+4. A duplicate frame changes no answer, though it's kept and takes room on the disk.
+5. After a crash, the store has exactly what was confirmed. An upload, a withdrawal or a restore
+   that was cut off before it was confirmed is there in full or not at all.
 6. A stream of queries can't keep an upload waiting, nor a stream of uploads a query.
 7. A query of a healthy store never fails because an upload is running.
 8. No upload adds a name of over 200 bytes, and that limit refuses no frame that keeps to it.
 9. A log that lacks uploads which its telemetry.end records is refused, however short its files are.
+10. `latest` shows exactly what it would if only the frames that no withdrawal in force matches had
+    been uploaded, whatever order the uploads and withdrawals came in.
+11. Only a withdrawal can take a point back to an older frame, or remove it. An upload or a restore
+    never does.
+12. A withdrawal or a restore that needs lost or damaged frames is refused, and changes nothing.
+13. No command's memory grows with the frames that are already kept.
+
+In rules 6, 7 and 9, withdrawals and restores count as uploads, and `withdrawals` as a query.
 
 ## Other rules
 - A duplicate is the same frame from the same station, heard at the same time. Another station's
@@ -24,21 +32,30 @@ None.
 - If two frames have the same reboot count and second, and disagree, the value whose JSON text sorts
   first is kept. That depends on no upload order and no ground clock.
 - A reboot count is trusted. After a frame with one that's too high, its points ignore true frames
-  until the count catches up. The way out is to upload the good frames to a new store.
+  until the count catches up. The way out is to withdraw that frame.
 - `reboots` and `seconds` are whole numbers from 0 up. A fraction of a second is refused.
 - `heard_at` is RFC 3339 with a time zone. It's kept to the microsecond, and shown in UTC.
 - Names can't be empty, and are compared exactly, so `Cube` and `cube` are two satellites. A name
   with half of a surrogate pair, such as `"\ud800"`, is refused.
 - The refusal of a name of over 200 bytes gives its kind and the limit, and doesn't repeat the name.
 - A store that already has longer names still opens, answers queries for them, and keeps them. No
-  frame can carry such a satellite or point, so those values are never updated.
+  frame can carry such a satellite or point, so those values are never updated. Nor can a
+  withdrawal give such a name, so it has to match those values by their other fields.
 - A value is kept as it was written, so `7.9` and `7.90` differ. A point's kind of value may change.
 - A value of null, NaN or Infinity, or a point that's named twice in a frame, is refused. Leave out
   a point with no value.
 - Blank lines and a frame's unknown fields are skipped.
 - An upload stops at its first invalid frame, and names the file and the line.
 - A point counts as updated if anything about it changed, even just the station that's credited.
-- Only the latest readings are kept. There's no history, and no way to remove a point.
+- Every frame is kept, in telemetry.frames, even one with no points. Nothing lists or erases them.
+- A withdrawal with an option that's given twice is refused, and so is a restore.
+- Withdrawals are never merged. A restore lifts just one, and its frames stay set aside if another
+  matches them.
+- A new withdrawal or a restore needs every kept frame, so damage to any of them refuses it.
+  Repeating a withdrawal needs none, and nor does a query.
+- An upload is refused as damaged if telemetry.frames is missing or too short. It doesn't read the
+  kept frames, so it doesn't notice other damage to them.
+- Once this version has saved anything in a store, earlier versions refuse it as damaged.
 - A query's rows are sorted by satellite and point.
 - A name is shown as a JSON string if it has a control or invisible character, a space at either end,
   two spaces in a row or a leading quote, as in `"cube "` or `"cube\u200e"`. Such characters are
@@ -53,8 +70,8 @@ None.
   is left as it was. To start again, remove the whole folder.
 - telemetry.end notes how long the log is, except after an upload that ends with a checkpoint. If a
   copy cuts the log short and also loses that note, the store can open without its last uploads, as
-  after a crash. If the log and the note are both gone, an upload starts a new log, and says so. So
-  check each copy.
+  after a crash. If the log, the note and the kept frames are all gone, an upload starts a new log,
+  and says so. So check each copy.
 - The store's files start out private to the user who made them. A query only needs to read them,
   but it's refused if the disk won't sync them.
 - An upload makes an empty folder, gate, in the store. A query that may not read and search it is

@@ -1,0 +1,47 @@
+// Which frames an operator has set aside.
+pub module
+
+import ./latest { Frame }
+import ./readings { Count, ShortName }
+
+// It matches each frame that fits all of the fields that are given.
+pub data Withdrawal {
+  satellite: ShortName? = none,
+  reboots: Count? = none,
+  seconds: Count? = none,
+  station: ShortName? = none,
+  from: Moment? = none,
+  until: Moment? = none,
+}
+  where satellite is not none or station is not none, "--satellite or --station is needed",
+    reboots is none or satellite is not none, "--reboots needs --satellite",
+    seconds is none or reboots is not none, "--seconds needs --reboots",
+    is_in_order(from, until), "--from must be before --until"
+
+fn is_in_order(from: Moment?, until: Moment?) -> Bool {
+  (some(start), some(end)) = (from, until) else return true
+  start < end
+}
+
+pub fn Withdrawal.matches(self, frame: Frame) -> Bool {
+  claim result
+    == ((@satellite is none or @satellite == frame.satellite)
+      and (@reboots is none or @reboots == frame.time.reboots)
+      and (@seconds is none or @seconds == frame.time.seconds)
+      and (@station is none or @station == frame.station)
+      and (if @from is some(from) { from <= frame.heard_at })
+      and (if @until is some(until) { frame.heard_at < until }))
+
+  // Each frame is tried against every withdrawal, so the quickest tests come first.
+  if @seconds is some(seconds) and frame.time.seconds != seconds { return false }
+  if @reboots is some(reboots) and frame.time.reboots != reboots { return false }
+  if @from is some(from) and frame.heard_at < from { return false }
+  if @until is some(until) and frame.heard_at >= until { return false }
+  if @satellite is some(satellite) and frame.satellite != satellite { return false }
+  if @station is some(station) and frame.station != station { return false }
+  true
+}
+
+pub fn is_set_aside(frame: Frame, in_force: [Withdrawal]) -> Bool {
+  in_force.any(withdrawal => withdrawal.matches(frame))
+}

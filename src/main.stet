@@ -3,7 +3,8 @@ import cli
 import io
 import system
 import decoding/frames
-import ordering/latest { Latest, PointId, covers }
+import ordering/latest { Frame, PointId }
+import storage/batches { Batch }
 import storage/store
 import ./report
 
@@ -30,29 +31,24 @@ table Problem      | exit_code: u8 {
 
 type Failure { problem: Problem, message: Text }
 
-// Whether each line so far was blank or a valid frame, and `batch` has each frame's readings, or
-// ones that supersede them.
-spec fn leaves_no_line_out(batch: Latest) -> Bool {
+// Whether each line so far was blank or a valid frame, and `batch` has each of those frames.
+spec fn leaves_no_line_out(batch: Batch) -> Bool {
   every io.Reader.read_line(_, _) returned line {
     if line is some(text) and not text.trim().is_empty() {
-      frames.decode(text) returns frame
-        and every id: PointId { covers(batch.readings.get(id), frame.reading_of(id)) }
+      frames.decode(text) returns frame and batch.frames.has(frame)
     }
   }
 }
 
-// Whether `after` only differs from `before` by better readings, from the frames so far.
-spec fn gains_only_from_frames(before: Latest, after: Latest) -> Bool {
-  every id: PointId {
-    kept = after.readings.get(id)
-    covers(kept, before.readings.get(id))
-      and (kept == before.readings.get(id)
-        or any frames.decode(_) returned frame { frame.reading_of(id) == kept })
+// Whether `after` has the frames in `before`, and others only from the lines so far.
+spec fn gains_only_from_frames(before: [Frame], after: [Frame]) -> Bool {
+  (every frame in before { after.has(frame) }) and every frame in after {
+    before.has(frame) or any frames.decode(_) returned decoded { decoded == frame }
   }
 }
 
-// Applies each frame in a file, or else in standard input, to `batch`. Returns how many it read.
-fn read_frames(path: Path?, edit batch: Latest) -> Int {
+// Adds each frame in a file, or else in standard input, to `batch`.
+fn read_frames(path: Path?, edit batch: Batch) {
   // It reads the input to its end, and only gives up on a failed read or an invalid frame.
   claim never uses files except [io.reader_or_stdin, io.Reader.read_line]
   claim before io.reader_or_stdin(opened) { opened == path }
@@ -69,12 +65,12 @@ fn read_frames(path: Path?, edit batch: Latest) -> Int {
   }
 
   claim if succeeds {
-    leaves_no_line_out(batch) and result == frames.decode.calls.size
+    leaves_no_line_out(batch) and batch.size() == old batch.size() + frames.decode.calls.size
   }
 
-  claim gains_only_from_frames(old batch, batch)
+  claim gains_only_from_frames(old batch.frames, batch.frames)
 
-  var reader = io.reader_or_stdin(path), line_number = 0, frame_count = 0
+  var reader = io.reader_or_stdin(path), line_number = 0
   while reader.read_line() is some(line) {
     line_number += 1
     if line.trim().is_empty() { continue }
@@ -85,11 +81,8 @@ fn read_frames(path: Path?, edit batch: Latest) -> Int {
       }
     }
 
-    batch.apply(frame)
-    frame_count += 1
+    batch.add(frame)
   }
-
-  frame_count
 }
 
 // All the input is read before the store is opened, so that a bad line saves nothing, and a slow
@@ -111,24 +104,20 @@ fn upload(folder: Path, files: [cli.FileOrDash]) -> Text {
     }
   }
 
-  // What it saves is each point's best reading in those lines.
+  // What it saves is the frames in those lines.
   claim before store.save(_, saved, _) {
-    leaves_no_line_out(saved) and gains_only_from_frames(Latest.new(), saved)
+    leaves_no_line_out(saved) and gains_only_from_frames([], saved.frames)
   }
 
   // It never adds a name of over 200 bytes, since each name is stored with every one of its points.
   claim before store.save(_, saved, _) {
-    every id: PointId {
-      if saved.readings.get(id) is some(reading) {
-        id.satellite.size <= 200 and id.point.size <= 200 and reading.station.size <= 200
-      }
-    }
+    every frame in saved.frames { frame.has_short_names() }
   }
 
-  var batch = Latest.new(), frame_count = 0
+  var batch = Batch.new()
   {
-    if files.is_empty() { frame_count = read_frames(none, edit batch) }
-    for file in files { frame_count += read_frames(file.path(), edit batch) }
+    if files.is_empty() { read_frames(none, edit batch) }
+    for file in files { read_frames(file.path(), edit batch) }
   } catch io.Error(e) {
     fail Failure { problem: :unreadable_input, message: "{e}" }
   }
@@ -137,7 +126,7 @@ fn upload(folder: Path, files: [cli.FileOrDash]) -> Text {
     fail Failure { problem: :store_failed, message: "the upload isn't confirmed: {e}" }
   }
 
-  "confirmed {frame_count.with_noun("frame", "frames")}, {updated.with_noun("point", "points")} updated\n"
+  "confirmed {batch.size().with_noun("frame", "frames")}, {updated.with_noun("point", "points")} updated\n"
 }
 
 fn query(folder: Path, satellite: Text?, points: [Text]) -> Text {

@@ -1,6 +1,6 @@
 // These tests run the real main on a simulated machine.
 import sim
-import ordering/readings { OnboardTime, Reading }
+import ordering/readings { Name, OnboardTime }
 import server/scenarios {
   CommandResult, check_all_or_nothing, check_concurrent, main_host, power_loss, read_file_bytes,
   run_command, set_disk_fault, start_command, wait, write_file,
@@ -136,8 +136,9 @@ test "a name may have 200 bytes once its escapes are read, and a value more" wit
 test "longer names that a store already has are still queried, and outlast uploads" with scenarios {
   (satellite, point, station) = ("s".repeat(201), "p".repeat(300), "x".repeat(1_000))
   time = OnboardTime { reboots: 1, seconds: 2 }
-  reading = Reading { time, value: "7", station, heard_at: Moment.epoch() }
-  earlier = Latest.of(Map.of_pairs([(PointId { satellite, point }, reading)]))
+  values = Map.of_pairs([(Name(point), Text("7"))])
+  var earlier = Batch.new()
+  earlier.add(Frame { satellite, time, station, heard_at: Moment.epoch(), values })
   expected = ["{satellite} {point} 7 1 2 {station} 1970-01-01T00:00:00.000Z"]
   with_tool(() => {
     _ = main_host().run_function(() => store.save("store", earlier) catch e { panic("{e}") })
@@ -426,7 +427,7 @@ test "an upload that's killed after a failed sync only lasts if it's sent again"
     write_passes()
     expect run_command("-s store upload first").exit_code == 0
     confirmed = rows()
-    faults = "error(Disk.sync_yielding, 2, failed(other)), crash(Disk.truncate_and_reopen, 2), late_power_loss(after_failed_sync, 1)"
+    faults = "error(Disk.sync_yielding, 3, failed(other)), crash(Disk.truncate_and_reopen, 2), late_power_loss(after_failed_sync, 1)"
     expect simulate(replay: faults, () => run_command("-s store upload second")).stdout == ""
     expect has_failed_sync()
 

@@ -3,7 +3,7 @@ pub module
 
 import json { Json }
 import ordering/latest { Frame }
-import ordering/readings { Count, OnboardTime, ShortName }
+import ordering/readings { Count, Name, OnboardTime, ShortName }
 
 pub data InvalidFrame { message: Text }
 
@@ -36,7 +36,7 @@ spec fn is_frame_of(frame: Frame, line: Line) -> Bool {
     and frame.time.seconds == line.seconds
     and frame.heard_at == line.heard_at
     and line.points is some(points)
-    and every point: ShortName {
+    and every point: Name {
       frame.values.get(point) == points.get(point).map(value => value.json())
     }
 }
@@ -62,6 +62,7 @@ pub fn decode(text: [u8]) -> Frame fails InvalidFrame {
     }
   }
 
+  claim if succeeds { result.has_short_names() }
   claim if fails {
     every json.decode_strict<Line>(_, _, _) returned parsed { parsed.points is none }
   }

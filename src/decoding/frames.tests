@@ -47,7 +47,7 @@ test "any frame is read as it was written" (
   points: Map<ShortName, Scalar>,
 ) {
   heard_at = Moment.checked_from_micros(micros) else panic("it's in range")
-  values = Map.of_pairs(points.map((point, value) => (point, value.written())))
+  values = Map.of_pairs(points.map((point, value) => (Name(point), value.written())))
   members = values.map((point, value) => "{json.encode(point)}:{value}").join(",")
   line = """
     \{"satellite":{json.encode(satellite)},"reboots":{time.reboots},"seconds":{time.seconds},

@@ -1,17 +1,24 @@
 // The table of each telemetry point's latest reading.
 pub module
 
-import ./readings { Name, OnboardTime, Reading, ShortName }
+import ./readings { Name, OnboardTime, Reading }
 
 pub data PointId { satellite: Name, point: Name }
 
 // A decoded beacon frame, as one station heard it.
 pub data Frame {
-  satellite: ShortName,
+  satellite: Name,
   time: OnboardTime,
-  station: ShortName,
+  station: Name,
   heard_at: Moment,
-  values: Map<ShortName, Text>,
+  values: Map<Name, Text>,
+}
+
+// Every new frame has to, but those that are made from an older store's values may not.
+pub spec fn Frame.has_short_names(self) -> Bool {
+  @satellite.size <= 200
+    and @station.size <= 200
+    and every point, _ in @values { point.size <= 200 }
 }
 
 // What this frame says about a point, if it carries that point.

@@ -1,11 +1,6 @@
 import ./readings { Count }
 
-fn frame(
-  satellite: ShortName,
-  reboots: Count,
-  seconds: Count,
-  values: List<(ShortName, Text)>,
-) -> Frame {
+fn frame(satellite: Name, reboots: Count, seconds: Count, values: List<(Name, Text)>) -> Frame {
   Frame {
     satellite,
     time: OnboardTime { reboots, seconds },

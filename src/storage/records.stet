@@ -3,8 +3,14 @@
 import bytes { Bytes }
 import ordering/latest { Latest, PointId, winner }
 import ordering/readings { Reading }
+import ./archive { Extent }
 
-data Record { readings: Map<PointId, Reading> }
+// All that the log holds.
+internal data State { latest: Latest, kept: Extent }
+
+internal fn State.new() -> State { State { latest: Latest.new(), kept: Extent {} } }
+
+data Record { readings: Map<PointId, Reading>, kept: Extent = Extent {} }
 
 Record is Bytes { is_saved = true }
 
@@ -15,47 +21,50 @@ internal spec fn says(encoded: [u8], id: PointId, reading: Reading?) -> Bool {
   }
 }
 
-internal fn encode(table: Latest) -> List<u8> {
+internal fn encode(table: Latest, kept: Extent) -> List<u8> {
   claim every id: PointId { says(result, id, table.readings.get(id)) }
 
-  bytes.encode(Record { readings: table.readings })
+  bytes.encode(Record { readings: table.readings, kept })
 }
 
 internal fn is_readable(encoded: [u8]) -> Bool { bytes.try_decode<Record>(encoded) is not none }
 
 // Returns false if the record can't be read, which makes the log report damage.
-internal fn replay(edit known: Latest, encoded: [u8]) -> Bool {
+internal fn replay(edit state: State, encoded: [u8]) -> Bool {
   // No record is skipped, in whole or in part. And a checkpoint's check passes the same records.
   claim result == is_readable(encoded)
   claim every id: PointId, reading: Reading? {
     if says(encoded, id, reading) {
-      result and known.readings.get(id) == winner((old known).readings.get(id), reading)
+      result
+        and state.latest.readings.get(id) == winner((old state).latest.readings.get(id), reading)
     }
   }
 
   claim if result {
     bytes.try_decode<Record>(encoded) is some(record) and every id: PointId {
-      known.readings.get(id) == winner((old known).readings.get(id), record.readings.get(id))
+      state.latest.readings.get(id)
+        == winner((old state).latest.readings.get(id), record.readings.get(id))
     }
   }
 
   record = bytes.try_decode<Record>(encoded) else return false
-  known.merge(Latest.of(record.readings))
+  state.latest.merge(Latest.of(record.readings))
+  state.kept = record.kept
   true
 }
 
-// Nothing calls this or the next function. They're proved to return true for any tables.
-pub fn replaying_an_upload_repeats_it(known: Latest, news: Latest) -> Bool {
+// Nothing calls this or the next function. They're proved to return true for any states.
+internal fn replaying_an_upload_repeats_it(before: State, news: Latest, kept: Extent) -> Bool {
   claim result
 
-  var confirmed = copy known, recovered = copy known
-  confirmed.merge(news)
-  replay(edit recovered, encode(news)) and recovered.readings == confirmed.readings
+  var confirmed = State { ..before, kept }, recovered = copy before
+  confirmed.latest.merge(news)
+  replay(edit recovered, encode(news, kept)) and recovered == confirmed
 }
 
-pub fn replaying_a_checkpoint_restores_the_table(confirmed: Latest) -> Bool {
+internal fn replaying_a_checkpoint_restores_the_state(confirmed: State) -> Bool {
   claim result
 
-  var recovered = Latest.new()
-  replay(edit recovered, encode(confirmed)) and recovered.readings == confirmed.readings
+  var recovered = State.new()
+  replay(edit recovered, encode(confirmed.latest, confirmed.kept)) and recovered == confirmed
 }

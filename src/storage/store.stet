@@ -1,4 +1,4 @@
-// Keeps the table in a folder, as a write-ahead log.
+// Keeps the table in a folder, as a write-ahead log, with the frames that it came from beside it.
 pub module
 
 import error
@@ -6,8 +6,10 @@ import io
 import tasks
 import ordering/latest { Latest, PointId, covers, winner }
 import server/wal
+import ./archive { Extent }
+import ./batches { Batch }
 import ./generations
-import ./records
+import ./records { State }
 import ./turns
 
 const log_name = "telemetry"
@@ -28,8 +30,10 @@ fn is_log_begun(folder: Path) -> Bool {
   longest = max(sizes[0] else 0, sizes[1] else 0)
   is_begun = longest > 0
 
-  // Both files are made before either is written to, and the log's length is noted after that.
+  // Both files are made before either is written to. Frames are kept, and the log's length is
+  // noted, after that.
   is_lost = (is_begun and sizes.has(none))
+    or (not is_begun and archive.size_on_disk(folder) > 0)
     or (longest <= max_new_file_bytes and io.exists(note_file(folder)))
   if is_lost {
     fail error.failed("the log is damaged: a file is missing or cut short", :damaged, :store)
@@ -52,12 +56,34 @@ fn is_older_than_note(folder: Path) -> Bool {
   [0, 1].all(number => generations.of_log_file(log_file(folder, number)) < noted)
 }
 
-// Replays the log into `known`, and makes the log if there's none.
-fn open_log(folder: Path, edit known: Latest) -> wal.Writer {
+// Replays the log into `state`, and makes the log if there's none.
+fn open_log(folder: Path, edit state: State) -> wal.Writer {
   claim before wal.open_existing(_, _, _) { is_log_begun(folder) returned _ }
 
   _ = is_log_begun(folder)
-  wal.open_existing(folder, log_name, record => records.replay(edit known, record))
+  wal.open_existing(folder, log_name, record => records.replay(edit state, record))
+}
+
+fn sync_log(folder: Path) {
+  for number in 0..=1 { io.sync(log_file(folder, number)) }
+}
+
+// Adds the batch to the frames that are `kept`, and returns the extent for the log to record.
+fn keep(folder: Path, kept: Extent, batch: Batch) -> Extent {
+  if batch.size() == 0 { return kept }
+
+  // The frames of a failed upload are about to be written over, so a power loss mustn't bring back
+  // a record that counts them.
+  if archive.size_on_disk(folder) > kept.size { sync_log(folder) }
+  if kept.size == 0 { archive.create(folder, like: log_file(folder, 0)) }
+  archive.append(folder, kept, batch)
+}
+
+// Returns each point's best reading in the batch.
+fn best_in(batch: Batch) -> Latest {
+  var best = Latest.new()
+  for at in 0..batch.size() { best.apply(batch.frame_at(at)) }
+  best
 }
 
 // Whether a record has each reading in `batch` that supersedes the stored one, and nothing else.
@@ -68,10 +94,10 @@ spec fn is_news_record(record: [u8], stored: Latest, batch: Latest) -> Bool {
   }
 }
 
-// Saves the readings in `batch` that supersede the stored ones, and returns how many there were.
-// They go in one record, so a crash keeps all of them or none. It makes the store if there's none.
+// Keeps the frames, saves their readings that supersede the stored ones, and returns how many did.
+// One record covers all that, so a crash keeps all or none. It makes the store if there's none.
 // A checkpoint replaces the log once that has grown by `checkpoint_bytes`.
-pub fn save(folder: Path, batch: Latest, checkpoint_bytes: Size = 4 << 20) -> Size {
+pub fn save(folder: Path, batch: Batch, checkpoint_bytes: Size = 4 << 20) -> Size {
   // It only succeeds once the news has been written, and the log has then been synced.
   claim if succeeds { wal.wait_synced returned true }
   claim if succeeds and result > 0 { wal.write returned _ }
@@ -80,42 +106,43 @@ pub fn save(folder: Path, batch: Latest, checkpoint_bytes: Size = 4 << 20) -> Si
 
   // What's stored is read once, after the wait for a turn.
   claim open_log.calls.size <= 1
-  claim before open_log(_, into) { into.readings.is_empty() and turns.wait_to_write returned _ }
+  claim before open_log(_, into) { into == State.new() and turns.wait_to_write returned _ }
 
-  // It writes one record, which is exactly the news, unless there's no news.
+  // It writes one record, which is exactly the news, unless there are no frames.
   claim wal.write.calls.size <= 1
   claim before wal.write(record) {
-    any open_log(_, stored) returned _ { is_news_record(record, stored, batch) }
+    any open_log(_, stored) returned _ { is_news_record(record, stored.latest, best_in(batch)) }
   }
 
-  claim if succeeds {
-    wal.write returned _ or any open_log(_, stored) returned _ {
-      every id: PointId { covers(stored.readings.get(id), batch.readings.get(id)) }
-    }
-  }
+  claim if succeeds { wal.write returned _ or batch.size() == 0 }
 
   // A checkpoint takes the place of the whole log, so it has all that was stored, and the news.
   claim before wal.Checkpoint.put(_, record) {
     any open_log(_, stored) returned _ {
       every id: PointId {
-        records.says(record, id, winner(stored.readings.get(id), batch.readings.get(id)))
+        records.says(
+          record,
+          id,
+          winner(stored.latest.readings.get(id), best_in(batch).readings.get(id)),
+        )
       }
     }
   }
 
   io.make_folders(folder)
   _turn = turns.wait_to_write(folder)
-  var known = Latest.new()
-  var log = open_log(folder, edit known)
+  var state = State.new()
+  var log = open_log(folder, edit state)
   log.set_checkpoint_size(checkpoint_bytes)
-  news = known.news_in(batch)
+  news = state.latest.news_in(best_in(batch))
+  state.kept = keep(folder, state.kept, batch)
 
   // A BlockingLog would be shorter, but it's never closed. Closing notes the log's length, without
   // which damage to the last confirmed upload would pass for a torn write, and be dropped.
   with wal.Wal = edit log {
-    if not news.readings.is_empty() { _ = wal.write(records.encode(news)) }
-    known.merge(news)
-    (is_durable, _) = tasks.race(() => sync_and_checkpoint(), () => run_writer(known))
+    if batch.size() > 0 { _ = wal.write(records.encode(news, state.kept)) }
+    state.latest.merge(news)
+    (is_durable, _) = tasks.race(() => sync_and_checkpoint(), () => run_writer(state))
     if not is_durable { fail error.other("the disk didn't confirm the write") }
   }
 
@@ -123,7 +150,7 @@ pub fn save(folder: Path, batch: Latest, checkpoint_bytes: Size = 4 << 20) -> Si
 }
 
 // Returns whether the whole log is on the disk. That includes the records that were replayed, since
-// an upload with no news is confirmed on the strength of those.
+// a command with nothing to write is confirmed on the strength of those.
 fn sync_and_checkpoint() -> Bool {
   if not wal.wait_synced(wal.last_seq()) { return false }
 
@@ -134,11 +161,11 @@ fn sync_and_checkpoint() -> Bool {
 }
 
 // Syncs the log and makes its checkpoints until it's canceled, and then closes it.
-fn run_writer(known: Latest) {
+fn run_writer(state: State) {
   wal.run_writer(checkpoint => {
     claim wal.Checkpoint.put called
 
-    checkpoint.put(records.encode(known))
+    checkpoint.put(records.encode(state.latest, state.kept))
     true
   }, records.is_readable)
 }
@@ -162,9 +189,9 @@ pub fn load(folder: Path) -> Latest {
 
   // An upload that was killed may have left a record that isn't on the disk yet. Without this, an
   // operator could be shown a value, and then an older one after a power loss.
-  for number in 0..=1 { io.sync(log_file(folder, number)) }
+  sync_log(folder)
 
-  var known = Latest.new()
-  wal.read(folder, log_name, record => records.replay(edit known, record))
-  known
+  var state = State.new()
+  wal.read(folder, log_name, record => records.replay(edit state, record))
+  state.latest
 }

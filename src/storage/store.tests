@@ -1,32 +1,41 @@
 import file_details
 import system { FakeDisk }
 import ordering/latest { Frame, PointId }
-import ordering/readings { Count, OnboardTime, ShortName }
+import ordering/readings { Count, Name, OnboardTime }
 import server/scenarios {
   check_all_or_nothing, check_concurrent, main_host, power_loss, run_command,
 }
 
-fn batch(seconds: Count, point: ShortName, value: Str) -> Latest {
-  var table = Latest.new()
-  table.apply(Frame {
+fn frame(seconds: Count, point: Name, value: Str) -> Frame {
+  Frame {
     satellite: "cube",
     time: OnboardTime { reboots: 1, seconds },
     station: "oslo",
     heard_at: Moment.epoch(),
     values: Map.of_pairs([(point, Text(value))]),
-  })
+  }
+}
 
+fn batch(seconds: Count, point: Name, value: Str) -> Batch {
+  var frames = Batch.new()
+  frames.add(frame(seconds, point, value))
+  frames
+}
+
+fn table_of(seconds: Count, point: Name, value: Str) -> Latest {
+  var table = Latest.new()
+  table.apply(frame(seconds, point, value))
   table
 }
 
 // Makes a store whose log is in the file with this number. A checkpoint moves it from 0 to 1.
 fn make_store_in_file(number: Int) {
-  saved = batch(1, "mode", "1")
-  _ = save("store", saved)
+  _ = save("store", batch(1, "mode", "1"))
   if number == 1 {
-    var log = wal.open_blocking("store", log_name, _ => true)
+    var saved = State.new()
+    var log = wal.open_blocking("store", log_name, record => records.replay(edit saved, record))
     log.set_checkpoint_size(1)
-    log.checkpoint_if_due(put => put(records.encode(saved)))
+    log.checkpoint_if_due(put => put(records.encode(saved.latest, saved.kept)))
     wal.ended(log)
   }
 
@@ -34,15 +43,31 @@ fn make_store_in_file(number: Int) {
   expect not io.read(log_file("store", 1 - number)).contains("mode")
 }
 
-test "what's saved is loaded, and only news is saved"
+test "what's saved is loaded, and only news is counted"
     with Fs, Disk, FileInfo, FileControl = FakeDisk.new() {
   expect save("store", batch(5, "volts", "7.9")) == 1
   expect save("store", batch(5, "volts", "7.9")) == 0
   expect save("store", batch(4, "volts", "6.1")) == 0
-  expect load("store").readings == batch(5, "volts", "7.9").readings
+  expect load("store").readings == table_of(5, "volts", "7.9").readings
 
   expect save("store", batch(6, "volts", "8.0")) == 1
-  expect load("store").readings == batch(6, "volts", "8.0").readings
+  expect load("store").readings == table_of(6, "volts", "8.0").readings
+}
+
+test "every frame is kept, even if it's late or a duplicate, and as privately as the log"
+    with Fs, Disk, FileInfo, FileControl = FakeDisk.new() {
+  for seconds in [5, 5, 4] { _ = save("store", batch(seconds, "volts", "7.{seconds}")) }
+  kept = io.read("store/telemetry.frames").utf8_lossy()
+  expect kept.count("7.5") == 2 and kept.count("7.4") == 1
+  expect file_details.metadata("store/telemetry.frames", follow: true)?.mode == 0o600
+}
+
+test "an upload doesn't cover up the loss of kept frames"
+    with Fs, Disk, FileInfo, FileControl = FakeDisk.new() {
+  _ = save("store", batch(5, "volts", "7.9"))
+  lose("store/telemetry.frames", each(Loss.end, Loss.contents, Loss.file))
+  expect save("store", batch(6, "volts", "8.0")) fails error.Error { cause: :damaged, .. }
+  expect load("store").readings == table_of(5, "volts", "7.9").readings
 }
 
 // The first version made these files from the two frames in README.md. Never make them again.
@@ -72,7 +97,7 @@ test "a query only needs permission to read" with Fs, Disk, FileInfo, FileContro
   for name in io.list_names("store") { file_details.chmod("store/{name}", 0o400) }
   file_details.chmod("store", 0o500)
 
-  expect load("store").readings == batch(5, "volts", "7.9").readings
+  expect load("store").readings == table_of(5, "volts", "7.9").readings
   expect save("store", batch(6, "volts", "8.0")) fails _
 
   // Nor does it take permission to write to give way to an upload.
@@ -93,14 +118,14 @@ test "a query doesn't need permission to read the note"
     with Fs, Disk, FileInfo, FileControl = FakeDisk.new() {
   _ = save("store", batch(5, "volts", "7.9"))
   file_details.chmod(note_file("store"), 0)
-  expect load("store").readings == batch(5, "volts", "7.9").readings
+  expect load("store").readings == table_of(5, "volts", "7.9").readings
 }
 
 test "a store with no gate is read, and the next upload gives it one"
     with Fs, Disk, FileInfo, FileControl = FakeDisk.new() {
   _ = save("store", batch(5, "volts", "7.9"))
   io.remove("store/gate")
-  expect load("store").readings == batch(5, "volts", "7.9").readings
+  expect load("store").readings == table_of(5, "volts", "7.9").readings
   expect not io.exists("store/gate")
 
   expect save("store", batch(6, "volts", "8.0")) == 1
@@ -120,7 +145,7 @@ test "damage to a confirmed upload is reported, even if it was the last"
 test "a record that can't be read is reported, and isn't skipped"
     with Fs, Disk, FileInfo, FileControl = FakeDisk.new() {
   _ = save("store", batch(5, "volts", "7.9"))
-  whole = records.encode(batch(6, "volts", "8.0"))
+  whole = records.encode(table_of(6, "volts", "8.0"), Extent {})
   var log = wal.open_blocking("store", log_name, _ => true)
   log.append(each(concat(["not a record"]), copy whole[..whole.size - 1], concat([whole, "?"])))
   wal.ended(log)
@@ -165,13 +190,9 @@ test "whatever a store's files lose, it's refused or has all that was confirmed"
   // crash.
   if losses[in_use] is :end and not losses.has(:file) and note_loss is not :nothing { return }
 
-  // With no note and nothing in the log, an upload can only take the store for a new one.
-  may_start_anew = note_loss is :file and losses.all(loss => loss is :contents | :file)
-
   // It's tried twice, since an upload that's refused mustn't cover up the loss.
   for _ in 0..2 {
     expect (load("store").readings catch _ { confirmed }) == confirmed
-    if may_start_anew { break }
     _ = save("store", batch(4, "volts", "6.1")) catch _ { continue }
     expect load("store").readings == confirmed
   }
@@ -272,8 +293,8 @@ test "every record of a long log is replayed"
     with Fs, Disk, FileInfo, FileControl = FakeDisk.new() {
   var expected = Latest.new(), log = wal.open_blocking("store", log_name, _ => true)
   for number in 0..2_000 {
-    upload = batch(1, "point {number}", "7.9")
-    log.append(records.encode(upload))
+    upload = table_of(1, "point {number}", "7.9")
+    log.append(records.encode(upload, Extent {}))
     expected.merge(upload)
   }
 
@@ -281,21 +302,23 @@ test "every record of a long log is replayed"
   expect load("store").readings == expected.readings
 
   // This finds no news, and makes a checkpoint of what it replayed.
-  expect save("store", expected, checkpoint_bytes: 1) == 0
+  expect save("store", batch(1, "point 7", "7.9"), checkpoint_bytes: 1) == 0
   expect load("store").readings == expected.readings
 }
 
 test "checkpoints keep the log small, and keep points that haven't changed since"
     with Fs, Disk, FileInfo, FileControl = FakeDisk.new() {
-  var expected = batch(0, "mode", "1")
-  _ = save("store", expected)
+  var expected = table_of(0, "mode", "1")
+  _ = save("store", batch(0, "mode", "1"))
   for seconds in 1..=100 {
     _ = save("store", batch(seconds, "volts", "7.9"), checkpoint_bytes: 500)
   }
 
-  expected.merge(batch(100, "volts", "7.9"))
+  expected.merge(table_of(100, "volts", "7.9"))
   expect load("store").readings == expected.readings
-  expect Fs.files.values().sum(contents => contents.size) < 2_000
+
+  // Between checkpoints, the log sets room aside by filling its last page with zeros.
+  expect store_files().values().sum(contents => contents.trim_chars("\0").size) < 2_000
 }
 
 // With no arguments, this prints the store. With a point's name, it saves a reading that's long

@@ -1,0 +1,58 @@
+// Keeps every frame, in one file beside the log. Each is its size, in 8 bytes, and then the frame.
+//
+// The log says how much of the file counts. So an upload's frames are synced first, and only count
+// once its record is in the log.
+import crc
+import error
+import file_changes
+import io
+import ./batches { Batch }
+
+// The part of the file that counts. Whatever follows it is left from an upload that was cut off.
+internal data Extent { size: Size = 0, checksum: u32 = 0 }
+
+fn path(folder: Path) -> Path { "{folder}/telemetry.frames" }
+
+internal fn size_on_disk(folder: Path) -> Size { io.stat(path(folder))?.size else 0 }
+
+fn fail_if_short(folder: Path, kept: Extent) {
+  if size_on_disk(folder) < kept.size {
+    fail error.failed(
+      "the kept frames are damaged: telemetry.frames is missing or cut short",
+      :damaged,
+      :store,
+    )
+  }
+}
+
+// Makes an empty file that the same users may access as `like`.
+internal fn create(folder: Path, like: Path) {
+  io.remove(path(folder), durable: false)
+  _ = io.create_new(path(folder), replacing: like)
+  io.sync_parent(path(folder))
+}
+
+// Writes the frames after those that are `kept`, and returns the extent of them all.
+internal fn append(folder: Path, kept: Extent, batch: Batch) -> Extent {
+  claim if succeeds { file_changes.Writer.sync returned _ }
+  claim before file_changes.Writer.add(_, _) { file_changes.Writer.sync never called }
+
+  // No frame that's already kept is written over.
+  claim before file_changes.write_from(_, at, _) { at == kept.size }
+
+  fail_if_short(folder, kept)
+  var extent = kept
+  file_changes.write_from(io.open_to_write(path(folder), create: false), kept.size, (edit out) => {
+    for encoded in batch.encoded {
+      header = u64(encoded.size).le_bytes()
+      out.add(header)
+      out.add(encoded)
+      extent.checksum = crc.crc32c(crc.crc32c(extent.checksum, header), encoded)
+    }
+
+    extent.size = out.position()
+    out.sync()
+  })
+
+  extent
+}

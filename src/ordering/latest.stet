@@ -28,6 +28,21 @@ pub spec fn Frame.reading_of(self, id: PointId) -> Reading? {
   Reading { time: @time, value, station: @station, heard_at: @heard_at }
 }
 
+// Returns a frame that carries just this point.
+pub fn Frame.of_reading(id: PointId, reading: Reading) -> Frame {
+  claim every other: PointId {
+    result.reading_of(other) == if other == id { some(reading) } else { none }
+  }
+
+  Frame {
+    satellite: id.satellite,
+    time: reading.time,
+    station: reading.station,
+    heard_at: reading.heard_at,
+    values: Map.of_pairs([(id.point, reading.value)]),
+  }
+}
+
 // The reading that a point ends up with.
 pub spec fn winner(stored: Reading?, offered: Reading?) -> Reading? {
   was = stored else return offered

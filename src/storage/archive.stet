@@ -34,13 +34,15 @@ internal fn create(folder: Path, like: Path) {
 
 // Writes the frames after those that are `kept`, and returns the extent of them all.
 internal fn append(folder: Path, kept: Extent, batch: Batch) -> Extent {
-  claim if succeeds { file_changes.Writer.sync returned _ }
+  claim if succeeds and batch.size() > 0 { file_changes.Writer.sync returned _ }
   claim before file_changes.Writer.add(_, _) { file_changes.Writer.sync never called }
 
   // No frame that's already kept is written over.
   claim before file_changes.write_from(_, at, _) { at == kept.size }
 
   fail_if_short(folder, kept)
+  if batch.size() == 0 { return kept }
+
   var extent = kept
   file_changes.write_from(io.open_to_write(path(folder), create: false), kept.size, (edit out) => {
     for encoded in batch.encoded {

@@ -2,7 +2,7 @@
 pub module
 
 import bytes { Bytes }
-import ordering/latest { Frame }
+import ordering/latest { Frame, Latest }
 
 data Entry { frame: Frame }
 
@@ -27,6 +27,13 @@ pub fn Batch.add(edit self, take frame: Frame) {
 
   // The copy has no spare capacity.
   @encoded.push(copy bytes.encode(Entry { frame })[..])
+}
+
+// Returns a frame for each reading in the table.
+pub fn Batch.of_readings(table: Latest) -> Batch {
+  var batch = Batch.new()
+  for id, reading in table.readings { batch.add(Frame.of_reading(id, reading)) }
+  batch
 }
 
 pub fn Batch.size(self) -> Size { @encoded.size }

@@ -68,14 +68,19 @@ fn sync_log(folder: Path) {
   for number in 0..=1 { io.sync(log_file(folder, number)) }
 }
 
-// Adds the batch to the frames that are `kept`, and returns the extent for the log to record.
-fn keep(folder: Path, kept: Extent, batch: Batch) -> Extent {
-  if batch.size() == 0 { return kept }
-
+// Adds the batch to the kept frames, and returns their extent for the log to record.
+fn keep(folder: Path, state: State, batch: Batch) -> Extent {
   // The frames of a failed upload are about to be written over, so a power loss mustn't bring back
   // a record that counts them.
+  var kept = state.kept
   if archive.size_on_disk(folder) > kept.size { sync_log(folder) }
-  if kept.size == 0 { archive.create(folder, like: log_file(folder, 0)) }
+
+  // If there are readings but no frames, an older version made the store.
+  if kept.size == 0 {
+    archive.create(folder, like: log_file(folder, 0))
+    kept = archive.append(folder, kept, Batch.of_readings(state.latest))
+  }
+
   archive.append(folder, kept, batch)
 }
 
@@ -135,7 +140,7 @@ pub fn save(folder: Path, batch: Batch, checkpoint_bytes: Size = 4 << 20) -> Siz
   var log = open_log(folder, edit state)
   log.set_checkpoint_size(checkpoint_bytes)
   news = state.latest.news_in(best_in(batch))
-  state.kept = keep(folder, state.kept, batch)
+  if batch.size() > 0 { state.kept = keep(folder, state, batch) }
 
   // A BlockingLog would be shorter, but it's never closed. Closing notes the log's length, without
   // which damage to the last confirmed upload would pass for a torn write, and be dropped.

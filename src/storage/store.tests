@@ -92,6 +92,17 @@ test "a store that the first version made is still read, and added to"
   ]
 }
 
+test "an older store's values are kept as frames, once, with the permissions of its log"
+    with Fs, Disk, FileInfo, FileControl = FakeDisk.new() {
+  for (name, contents) in first_format { Fs.write_file("store/{name}", contents) }
+  file_details.chmod(log_file("store", 0), 0o660)
+  for seconds in [11, 12] { _ = save("store", batch(seconds, "volts", "6.1")) }
+
+  kept = io.read("store/telemetry.frames").utf8_lossy()
+  expect ["7.90", "safe", "heater"].all(text => kept.count(text) == 1)
+  expect file_details.metadata("store/telemetry.frames", follow: true)?.mode == 0o660
+}
+
 test "a query only needs permission to read" with Fs, Disk, FileInfo, FileControl = FakeDisk.new() {
   _ = save("store", batch(5, "volts", "7.9"))
   for name in io.list_names("store") { file_details.chmod("store/{name}", 0o400) }

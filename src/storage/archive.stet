@@ -6,6 +6,7 @@ import crc
 import error
 import file_changes
 import io
+import ordering/latest { Frame }
 import ./batches { Batch }
 
 // The part of the file that counts. Whatever follows it is left from an upload that was cut off.
@@ -15,14 +16,16 @@ fn path(folder: Path) -> Path { "{folder}/telemetry.frames" }
 
 internal fn size_on_disk(folder: Path) -> Size { io.stat(path(folder))?.size else 0 }
 
+fn damage() -> error.Error {
+  error.failed(
+    "the kept frames are damaged: telemetry.frames is missing, cut short or changed",
+    :damaged,
+    :store,
+  )
+}
+
 fn fail_if_short(folder: Path, kept: Extent) {
-  if size_on_disk(folder) < kept.size {
-    fail error.failed(
-      "the kept frames are damaged: telemetry.frames is missing or cut short",
-      :damaged,
-      :store,
-    )
-  }
+  if size_on_disk(folder) < kept.size { fail damage() }
 }
 
 // Makes an empty file that the same users may access as `like`.
@@ -57,4 +60,30 @@ internal fn append(folder: Path, kept: Extent, batch: Batch) -> Extent {
   })
 
   extent
+}
+
+// Reads the kept frames one at a time, so memory doesn't grow with their number.
+internal type Reader { input: io.Reader }
+
+// This reads the whole file once to check it, so no damaged size or frame is ever used.
+internal fn open(folder: Path, kept: Extent) -> Reader {
+  fail_if_short(folder, kept)
+  file = io.open(path(folder))
+  var checksum = u32(0)
+  file.read_with(max_bytes: kept.size, chunk => checksum = crc.crc32c(checksum, chunk))
+  if checksum != kept.checksum { fail damage() }
+  Reader { input: file.into_reader(max_bytes: kept.size) }
+}
+
+// Returns none after the last frame.
+internal fn Reader.next_frame(edit self) -> Frame? {
+  if @input.fill(8) == 0 { return none }
+  header = @input.buffered().le64(0) else fail damage()
+  size = Size.of(header) else fail damage()
+  @input.skip(8)
+
+  if @input.fill(size) < size { fail damage() }
+  frame = batches.decode(@input.buffered()[..size]) else fail damage()
+  @input.skip(size)
+  frame
 }

@@ -85,6 +85,9 @@ fn read_frames(path: Path?, edit batch: Batch) {
   }
 }
 
+fn frames_text(count: Size) -> Text { count.with_noun("frame", "frames") }
+fn points_text(count: Size) -> Text { count.with_noun("point", "points") }
+
 // All the input is read before the store is opened, so that a bad line saves nothing, and a slow
 // pipe holds nobody up. Returns the confirmation.
 fn upload(folder: Path, files: [cli.FileOrDash]) -> Text {
@@ -122,11 +125,16 @@ fn upload(folder: Path, files: [cli.FileOrDash]) -> Text {
     fail Failure { problem: :unreadable_input, message: "{e}" }
   }
 
-  updated = store.save(folder, batch) catch e {
+  counts = store.save(folder, batch) catch e {
     fail Failure { problem: :store_failed, message: "the upload isn't confirmed: {e}" }
   }
 
-  "confirmed {batch.size().with_noun("frame", "frames")}, {updated.with_noun("point", "points")} updated\n"
+  var confirmation = "confirmed {frames_text(batch.size())}, {points_text(counts.updated)} updated"
+  if counts.withdrawn > 0 {
+    confirmation.add(", {frames_text(counts.withdrawn)} withdrawn")
+  }
+
+  "{confirmation}\n"
 }
 
 fn query(folder: Path, satellite: Text?, points: [Text]) -> Text {

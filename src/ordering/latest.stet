@@ -139,3 +139,9 @@ pub fn Latest.news_in(self, batch: Latest) -> Latest {
 
   news
 }
+
+// Counts the points that change, appear or go if `other` takes this table's place.
+pub fn Latest.count_changes(self, other: Latest) -> Size {
+  changed_or_gone = @readings.count((id, reading) => other.readings.get(id) != reading)
+  changed_or_gone + other.readings.count((id, _) => not @readings.has(id))
+}

@@ -51,3 +51,10 @@ test "a batch's news leaves out what's late or already known" {
   known.merge(news)
   expect known.readings == batch.readings
 }
+
+test "points that change, appear or go are each counted once" {
+  var before = Latest.new(), after = Latest.new()
+  before.apply(frame("cube", 1, 1, [("same", "1"), ("changes", "1"), ("goes", "1")]))
+  after.apply(frame("cube", 1, 1, [("same", "1"), ("changes", "2"), ("appears", "1")]))
+  expect before.count_changes(after) == 3 and before.count_changes(before) == 0
+}

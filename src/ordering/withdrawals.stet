@@ -1,7 +1,7 @@
 // Which frames an operator has set aside.
 pub module
 
-import ./latest { Frame }
+import ./latest { Frame, Latest, PointId, winner }
 import ./readings { Count, ShortName }
 
 // It matches each frame that fits all of the fields that are given.
@@ -44,4 +44,17 @@ pub fn Withdrawal.matches(self, frame: Frame) -> Bool {
 
 pub fn is_set_aside(frame: Frame, in_force: [Withdrawal]) -> Bool {
   in_force.any(withdrawal => withdrawal.matches(frame))
+}
+
+// Applies the frame to the table unless it's set aside, and returns whether it did.
+pub fn admit(edit table: Latest, frame: Frame, in_force: [Withdrawal]) -> Bool {
+  claim result == not is_set_aside(frame, in_force)
+  claim every id: PointId {
+    was = (old table).readings.get(id)
+    table.readings.get(id) == if result { winner(was, frame.reading_of(id)) } else { was }
+  }
+
+  if is_set_aside(frame, in_force) { return false }
+  table.apply(frame)
+  true
 }

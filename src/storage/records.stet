@@ -1,30 +1,54 @@
-// The log's one kind of record. An upload's record holds the readings that it changed, and a
-// checkpoint's holds them all, so both are replayed in the same way.
+// The log's records. An upload's holds the readings that it changed. A snapshot holds the whole
+// state, and is written by a checkpoint, a withdrawal or a restore.
 import bytes { Bytes }
 import ordering/latest { Latest, PointId, winner }
 import ordering/readings { Reading }
+import ordering/withdrawals { Withdrawal }
 import ./archive { Extent }
 
 // All that the log holds.
-internal data State { latest: Latest, kept: Extent }
+internal data State { latest: Latest, withdrawals: List<Withdrawal>, kept: Extent }
 
-internal fn State.new() -> State { State { latest: Latest.new(), kept: Extent {} } }
+internal fn State.new() -> State {
+  State { latest: Latest.new(), withdrawals: [], kept: Extent {} }
+}
 
-data Record { readings: Map<PointId, Reading>, kept: Extent = Extent {} }
+// Older versions only wrote `readings`.
+data Record {
+  readings: Map<PointId, Reading>,
+  withdrawals: List<Withdrawal>? = none,  // Only a snapshot has this.
+  kept: Extent = Extent {},
+}
 
 Record is Bytes { is_saved = true }
 
-// Whether these bytes are a record that has this reading for the point, or none if it's left out.
-internal spec fn says(encoded: [u8], id: PointId, reading: Reading?) -> Bool {
-  any record: Record {
-    bytes.spells(encoded, record) and record.readings.get(id) == reading
-  }
+// Whether these bytes are an upload's record, with just these readings.
+internal spec fn is_upload(encoded: [u8], news: Latest, kept: Extent) -> Bool {
+  bytes.spells(encoded, Record { readings: news.readings, kept })
 }
 
-internal fn encode(table: Latest, kept: Extent) -> List<u8> {
-  claim every id: PointId { says(result, id, table.readings.get(id)) }
+internal spec fn is_snapshot(encoded: [u8], state: State) -> Bool {
+  bytes.spells(encoded, Record {
+    readings: state.latest.readings,
+    withdrawals: state.withdrawals,
+    kept: state.kept,
+  })
+}
 
-  bytes.encode(Record { readings: table.readings, kept })
+internal fn encode_upload(news: Latest, kept: Extent) -> List<u8> {
+  claim is_upload(result, news, kept)
+
+  bytes.encode(Record { readings: news.readings, kept })
+}
+
+internal fn encode_snapshot(state: State) -> List<u8> {
+  claim is_snapshot(result, state)
+
+  bytes.encode(Record {
+    readings: state.latest.readings,
+    withdrawals: state.withdrawals,
+    kept: state.kept,
+  })
 }
 
 internal fn is_readable(encoded: [u8]) -> Bool { bytes.try_decode<Record>(encoded) is not none }
@@ -33,23 +57,37 @@ internal fn is_readable(encoded: [u8]) -> Bool { bytes.try_decode<Record>(encode
 internal fn replay(edit state: State, encoded: [u8]) -> Bool {
   // No record is skipped, in whole or in part. And a checkpoint's check passes the same records.
   claim result == is_readable(encoded)
-  claim every id: PointId, reading: Reading? {
-    if says(encoded, id, reading) {
+  claim every news: Latest, kept: Extent {
+    if is_upload(encoded, news, kept) {
       result
-        and state.latest.readings.get(id) == winner((old state).latest.readings.get(id), reading)
+        and state.kept == kept
+        and state.withdrawals == old state.withdrawals
+        and every id: PointId {
+          state.latest.readings.get(id)
+            == winner((old state).latest.readings.get(id), news.readings.get(id))
+        }
     }
+  }
+
+  claim every saved: State {
+    if is_snapshot(encoded, saved) { result and state == saved }
   }
 
   claim if result {
     bytes.try_decode<Record>(encoded) is some(record) and every id: PointId {
-      state.latest.readings.get(id)
-        == winner((old state).latest.readings.get(id), record.readings.get(id))
+      earlier = if record.withdrawals is none { (old state).latest.readings.get(id) } else { none }
+      state.latest.readings.get(id) == winner(earlier, record.readings.get(id))
     }
   }
 
-  record = bytes.try_decode<Record>(encoded) else return false
-  state.latest.merge(Latest.of(record.readings))
-  state.kept = record.kept
+  Record { readings, withdrawals, kept } = bytes.try_decode<Record>(encoded) else return false
+  if withdrawals is some(in_force) {
+    state = State { latest: Latest.of(readings), withdrawals: in_force, kept }
+  } else {
+    state.latest.merge(Latest.of(readings))
+    state.kept = kept
+  }
+
   true
 }
 
@@ -59,12 +97,12 @@ internal fn replaying_an_upload_repeats_it(before: State, news: Latest, kept: Ex
 
   var confirmed = State { ..before, kept }, recovered = copy before
   confirmed.latest.merge(news)
-  replay(edit recovered, encode(news, kept)) and recovered == confirmed
+  replay(edit recovered, encode_upload(news, kept)) and recovered == confirmed
 }
 
-internal fn replaying_a_checkpoint_restores_the_state(confirmed: State) -> Bool {
+internal fn replaying_a_snapshot_restores_the_state(before: State, confirmed: State) -> Bool {
   claim result
 
-  var recovered = State.new()
-  replay(edit recovered, encode(confirmed.latest, confirmed.kept)) and recovered == confirmed
+  var recovered = copy before
+  replay(edit recovered, encode_snapshot(confirmed)) and recovered == confirmed
 }

@@ -5,6 +5,7 @@ import error
 import io
 import tasks
 import ordering/latest { Latest, PointId, covers, winner }
+import ordering/withdrawals { Withdrawal, admit }
 import server/wal
 import ./archive { Extent }
 import ./batches { Batch }
@@ -84,74 +85,115 @@ fn keep(folder: Path, state: State, batch: Batch) -> Extent {
   archive.append(folder, kept, batch)
 }
 
-// Returns each point's best reading in the batch.
-fn best_in(batch: Batch) -> Latest {
-  var best = Latest.new()
-  for at in 0..batch.size() { best.apply(batch.frame_at(at)) }
-  best
-}
-
-// Whether a record has each reading in `batch` that supersedes the stored one, and nothing else.
-spec fn is_news_record(record: [u8], stored: Latest, batch: Latest) -> Bool {
-  every id: PointId {
-    offered = batch.readings.get(id)
-    records.says(record, id, if covers(stored.readings.get(id), offered) { none } else { offered })
+// Returns each point's best reading in the frames that aren't set aside, and how many are.
+fn sift(batch: Batch, in_force: [Withdrawal]) -> (Latest, Size) {
+  var best = Latest.new(), withdrawn: Size = 0
+  for at in 0..batch.size() {
+    if not admit(edit best, batch.frame_at(at), in_force) { withdrawn += 1 }
   }
+
+  (best, withdrawn)
 }
 
-// Keeps the frames, saves their readings that supersede the stored ones, and returns how many did.
-// One record covers all that, so a crash keeps all or none. It makes the store if there's none.
+// How many points an upload updated, and how many of its frames were set aside.
+pub data Saved { updated: Size, withdrawn: Size }
+
+// Keeps the frames, and saves their readings that supersede the stored ones. One record covers all
+// that, so a crash keeps all of it or none. It makes the store if there's none.
 // A checkpoint replaces the log once that has grown by `checkpoint_bytes`.
-pub fn save(folder: Path, batch: Batch, checkpoint_bytes: Size = 4 << 20) -> Size {
-  // It only succeeds once the news has been written, and the log has then been synced.
-  claim if succeeds { wal.wait_synced returned true }
-  claim if succeeds and result > 0 { wal.write returned _ }
-  claim before wal.write(_) { wal.wait_synced never called and wal.last_seq never called }
-  claim before wal.wait_synced(seq) { wal.last_seq returned seq }
+pub fn save(folder: Path, batch: Batch, checkpoint_bytes: Size = 4 << 20) -> Saved {
+  claim if succeeds { commit returned _ }
+  claim commit.calls.size <= 1
 
   // What's stored is read once, after the wait for a turn.
   claim open_log.calls.size <= 1
   claim before open_log(_, into) { into == State.new() and turns.wait_to_write returned _ }
-
-  // It writes one record, which is exactly the news, unless there are no frames.
-  claim wal.write.calls.size <= 1
-  claim before wal.write(record) {
-    any open_log(_, stored) returned _ { is_news_record(record, stored.latest, best_in(batch)) }
-  }
-
-  claim if succeeds { wal.write returned _ or batch.size() == 0 }
-
-  // A checkpoint takes the place of the whole log, so it has all that was stored, and the news.
-  claim before wal.Checkpoint.put(_, record) {
-    any open_log(_, stored) returned _ {
-      every id: PointId {
-        records.says(
-          record,
-          id,
-          winner(stored.latest.readings.get(id), best_in(batch).readings.get(id)),
-        )
-      }
-    }
-  }
 
   io.make_folders(folder)
   _turn = turns.wait_to_write(folder)
   var state = State.new()
   var log = open_log(folder, edit state)
   log.set_checkpoint_size(checkpoint_bytes)
-  news = state.latest.news_in(best_in(batch))
-  if batch.size() > 0 { state.kept = keep(folder, state, batch) }
+  if batch.size() == 0 {
+    commit(log, none, state)
+    return Saved { updated: 0, withdrawn: 0 }
+  }
+
+  (best, withdrawn) = sift(batch, state.withdrawals)
+  news = state.latest.news_in(best)
+  state.kept = keep(folder, state, batch)
+  state.latest.merge(news)
+  commit(log, records.encode_upload(news, state.kept), state)
+  Saved { updated: news.readings.size, withdrawn }
+}
+
+// Sets aside the frames that match, and returns how many points changed.
+pub fn withdraw(folder: Path, withdrawal: Withdrawal) -> Size {
+  _turn = wait_to_change(folder)
+  var state = State.new()
+  log = open_log(folder, edit state)
+  if state.withdrawals.has(withdrawal) {
+    commit(log, none, state)
+    return 0
+  }
+
+  state.kept = keep(folder, state, Batch.new())
+  state.withdrawals.push(withdrawal)
+  before = replace(edit state.latest, Latest.new())
+  apply_kept_frames(folder, edit state)
+  commit(log, records.encode_snapshot(state), state)
+  before.count_changes(state.latest)
+}
+
+// Takes an upload's turn, but fails without making anything if there's no store.
+fn wait_to_change(folder: Path) -> io.Lock {
+  // The turn would make the gate, so without one, look first as a query does.
+  if not turns.has_gate(folder) {
+    _look = turns.wait_to_read(folder)
+    fail_if_no_log(folder)
+  }
+
+  turn = turns.wait_to_write(folder)
+  fail_if_no_log(folder)
+  turn
+}
+
+fn fail_if_no_log(folder: Path) {
+  if not is_log_begun(folder) {
+    fail error.failed("no upload has made its log", :missing, :store)
+  }
+}
+
+// Applies each kept frame that isn't set aside.
+fn apply_kept_frames(folder: Path, edit state: State) {
+  var reader = archive.open(folder, state.kept)
+  while reader.next_frame() is some(frame) {
+    _ = admit(edit state.latest, frame, state.withdrawals)
+  }
+}
+
+// Writes the record, if there is one, and then syncs the log and closes it. `state` is what the
+// log holds with that record.
+fn commit(take log: wal.Writer, record: [u8]?, state: State) {
+  // It only succeeds once the record has been written, and the log has then been synced.
+  claim if succeeds { wal.wait_synced returned true }
+  claim if succeeds and record is not none { wal.write returned _ }
+  claim before wal.write(_) { wal.wait_synced never called and wal.last_seq never called }
+  claim before wal.wait_synced(seq) { wal.last_seq returned seq }
+
+  claim wal.write.calls.size <= 1
+  claim before wal.write(written) { record == written }
+
+  // A checkpoint takes the place of the whole log, so it has the whole state.
+  claim before wal.Checkpoint.put(_, snapshot) { records.is_snapshot(snapshot, state) }
 
   // A BlockingLog would be shorter, but it's never closed. Closing notes the log's length, without
   // which damage to the last confirmed upload would pass for a torn write, and be dropped.
   with wal.Wal = edit log {
-    if batch.size() > 0 { _ = wal.write(records.encode(news, state.kept)) }
-    state.latest.merge(news)
+    if record is some(encoded) { _ = wal.write(encoded) }
     (is_durable, _) = tasks.race(() => sync_and_checkpoint(), () => run_writer(state))
     if not is_durable { fail error.other("the disk didn't confirm the write") }
   }
-
-  news.readings.size
 }
 
 // Returns whether the whole log is on the disk. That includes the records that were replayed, since
@@ -170,7 +212,7 @@ fn run_writer(state: State) {
   wal.run_writer(checkpoint => {
     claim wal.Checkpoint.put called
 
-    checkpoint.put(records.encode(state.latest, state.kept))
+    checkpoint.put(records.encode_snapshot(state))
     true
   }, records.is_readable)
 }
@@ -188,9 +230,7 @@ pub fn load(folder: Path) -> Latest {
   claim if succeeds { is_log_begun(folder) returned true }
 
   _turn = turns.wait_to_read(folder)
-  if not is_log_begun(folder) {
-    fail error.failed("no upload has made its log", :missing, :store)
-  }
+  fail_if_no_log(folder)
 
   // An upload that was killed may have left a record that isn't on the disk yet. Without this, an
   // operator could be shown a value, and then an older one after a power loss.

@@ -35,7 +35,7 @@ fn make_store_in_file(number: Int) {
     var saved = State.new()
     var log = wal.open_blocking("store", log_name, record => records.replay(edit saved, record))
     log.set_checkpoint_size(1)
-    log.checkpoint_if_due(put => put(records.encode(saved.latest, saved.kept)))
+    log.checkpoint_if_due(put => put(records.encode_snapshot(saved)))
     wal.ended(log)
   }
 
@@ -45,12 +45,12 @@ fn make_store_in_file(number: Int) {
 
 test "what's saved is loaded, and only news is counted"
     with Fs, Disk, FileInfo, FileControl = FakeDisk.new() {
-  expect save("store", batch(5, "volts", "7.9")) == 1
-  expect save("store", batch(5, "volts", "7.9")) == 0
-  expect save("store", batch(4, "volts", "6.1")) == 0
+  expect save("store", batch(5, "volts", "7.9")).updated == 1
+  expect save("store", batch(5, "volts", "7.9")).updated == 0
+  expect save("store", batch(4, "volts", "6.1")).updated == 0
   expect load("store").readings == table_of(5, "volts", "7.9").readings
 
-  expect save("store", batch(6, "volts", "8.0")) == 1
+  expect save("store", batch(6, "volts", "8.0")).updated == 1
   expect load("store").readings == table_of(6, "volts", "8.0").readings
 }
 
@@ -76,7 +76,7 @@ const first_format = embed "first_format/"
 test "a store that the first version made is still read, and added to"
     with Fs, Disk, FileInfo, FileControl = FakeDisk.new() {
   for (name, contents) in first_format { Fs.write_file("store/{name}", contents) }
-  expect save("store", batch(5, "amps", "0.2")) == 1
+  expect save("store", batch(5, "amps", "0.2")).updated == 1
 
   rows = load("store").readings.map(
     (
@@ -139,7 +139,7 @@ test "a store with no gate is read, and the next upload gives it one"
   expect load("store").readings == table_of(5, "volts", "7.9").readings
   expect not io.exists("store/gate")
 
-  expect save("store", batch(6, "volts", "8.0")) == 1
+  expect save("store", batch(6, "volts", "8.0")).updated == 1
   expect io.exists("store/gate")
 }
 
@@ -156,7 +156,7 @@ test "damage to a confirmed upload is reported, even if it was the last"
 test "a record that can't be read is reported, and isn't skipped"
     with Fs, Disk, FileInfo, FileControl = FakeDisk.new() {
   _ = save("store", batch(5, "volts", "7.9"))
-  whole = records.encode(table_of(6, "volts", "8.0"), Extent {})
+  whole = records.encode_upload(table_of(6, "volts", "8.0"), Extent {})
   var log = wal.open_blocking("store", log_name, _ => true)
   log.append(each(concat(["not a record"]), copy whole[..whole.size - 1], concat([whole, "?"])))
   wal.ended(log)
@@ -213,11 +213,12 @@ fn store_files() -> Map<Text, List<u8>> {
   Map.of(["0", "1", "end"], suffix => (Text(suffix), io.read("store/telemetry.{suffix}")))
 }
 
-// Both commands have to refuse the store as damaged, and leave its files as they are.
+// Each command has to refuse the store as damaged, and leave its files as they are.
 fn expect_refused() {
   files = store_files()
   expect load("store") fails error.Error { cause: :damaged, .. }
   expect save("store", batch(4, "volts", "6.1")) fails error.Error { cause: :damaged, .. }
+  expect withdraw("store", second_six) fails error.Error { cause: :damaged, .. }
   expect store_files() == files
 }
 
@@ -305,7 +306,7 @@ test "every record of a long log is replayed"
   var expected = Latest.new(), log = wal.open_blocking("store", log_name, _ => true)
   for number in 0..2_000 {
     upload = table_of(1, "point {number}", "7.9")
-    log.append(records.encode(upload, Extent {}))
+    log.append(records.encode_upload(upload, Extent {}))
     expected.merge(upload)
   }
 
@@ -313,7 +314,7 @@ test "every record of a long log is replayed"
   expect load("store").readings == expected.readings
 
   // This finds no news, and makes a checkpoint of what it replayed.
-  expect save("store", batch(1, "point 7", "7.9"), checkpoint_bytes: 1) == 0
+  expect save("store", batch(1, "point 7", "7.9"), checkpoint_bytes: 1).updated == 0
   expect load("store").readings == expected.readings
 }
 
@@ -330,6 +331,62 @@ test "checkpoints keep the log small, and keep points that haven't changed since
 
   // Between checkpoints, the log sets room aside by filling its last page with zeros.
   expect store_files().values().sum(contents => contents.trim_chars("\0").size) < 2_000
+}
+
+const second_six = Withdrawal { satellite: "cube", reboots: 1, seconds: 6 }
+
+test "a withdrawal brings back a frame that was late, and outlasts a checkpoint"
+    with Fs, Disk, FileInfo, FileControl = FakeDisk.new() {
+  _ = save("store", batch(6, "volts", "0.0"))
+  _ = save("store", batch(5, "volts", "7.9"), checkpoint_bytes: 1)
+  expect withdraw("store", second_six) == 1
+  expect withdraw("store", second_six) == 0
+
+  for _ in 0..10 {
+    expect save("store", batch(6, "amps", "0.0"), checkpoint_bytes: 1)
+      == Saved { updated: 0, withdrawn: 1 }
+    expect load("store").readings == table_of(5, "volts", "7.9").readings
+  }
+}
+
+test "each value of an older store is withdrawn by itself, and nothing older is behind it"
+    with Fs, Disk, FileInfo, FileControl = FakeDisk.new() {
+  for (name, contents) in first_format { Fs.write_file("store/{name}", contents) }
+  if each(false, true) { _ = save("store", batch(5, "amps", "0.2")) }
+  before = load("store").readings
+
+  expect withdraw("store", Withdrawal { station: "lima" }) == 0
+  expect load("store").readings == before
+  expect withdraw("store", Withdrawal { satellite: "cube", reboots: 4 }) == 2
+  expect load("store").readings.keys().map(id => id.point).filter(point => point != "amps")
+    == ["heater"]
+}
+
+test "a withdrawal that needs lost or damaged frames changes no file"
+    with Fs, Disk, FileInfo, FileControl = FakeDisk.new() {
+  _ = save("store", batch(5, "volts", "7.9"))
+  _ = save("store", batch(6, "volts", "0.0"))
+  match each(Loss.all) {
+    :nothing => Fs.write_file(
+      "store/telemetry.frames",
+      io.read("store/telemetry.frames").replace("7.9", "7.8"),
+    )
+    loss => lose("store/telemetry.frames", loss)
+  }
+
+  files = copy Fs.files
+  expect withdraw("store", second_six) fails error.Error { cause: :damaged, .. }
+  expect Fs.files == files
+}
+
+test "a withdrawal makes nothing where there's no store"
+    with Fs, Disk, FileInfo, FileControl = FakeDisk.new() {
+  expect withdraw("store", second_six) fails _
+  expect not io.exists("store")
+
+  io.make_folders("store")
+  expect withdraw("store", second_six) fails error.Error { cause: :missing, .. }
+  expect io.list_names("store").is_empty()
 }
 
 // With no arguments, this prints the store. With a point's name, it saves a reading that's long

@@ -13,6 +13,8 @@ const quiet_wait = 10s
 // It's an empty folder, since locking a file takes permission to write.
 fn gate(folder: Path) -> Path { "{folder}/gate/" }
 
+internal fn has_gate(folder: Path) -> Bool { io.exists(gate(folder)) }
+
 // Every waiter tries equally often. `io.lock`'s own wait slows down, which would favor newcomers.
 fn wait_for_gate(folder: Path, shared: Bool) -> io.Lock {
   started = Clock.monotonic()

@@ -1,9 +1,11 @@
-// The command line: `beacon upload` takes frames, and `beacon latest` answers queries.
+// The command line, which takes frames, answers queries and sets bad frames aside.
 import cli
 import io
 import system
 import decoding/frames
 import ordering/latest { Frame, PointId }
+import ordering/readings { ShortName }
+import ordering/withdrawals { Withdrawal }
 import storage/batches { Batch }
 import storage/store
 import ./report
@@ -18,12 +20,14 @@ type Command =
   // save frames, one JSON object a line, from files or standard input
   | upload(file: List<cli.FileOrDash>)
   | latest(satellite: Text?, point: List<Text>)  // print the latest values, or just those named
+  | withdraw(Withdrawal)  // set aside the frames that fit all of the options, now and later
 
 Options is cli.Cli { store as "-s --store FOLDER", command as "COMMAND" }
 
 table Problem      | exit_code: u8 {
   invalid_frame    | 1
   no_value         | 1
+  invalid_name     | 2
   unreadable_input | 2
   store_failed     | 3
   output_lost      | 4
@@ -137,6 +141,33 @@ fn upload(folder: Path, files: [cli.FileOrDash]) -> Text {
   "{confirmation}\n"
 }
 
+// In an argument, bytes that aren't UTF-8 are escaped, and so are the escapes themselves.
+fn unescape(argument: ShortName?) -> ShortName? {
+  typed = system.raw_name_bytes(try argument)
+  name = typed.utf8() else fail Failure { problem: :invalid_name, message: "a name must be UTF-8" }
+  ShortName(name)
+}
+
+fn as_typed(options: Withdrawal) -> Withdrawal {
+  Withdrawal {
+    ..options,
+    satellite: unescape(options.satellite),
+    station: unescape(options.station),
+  }
+}
+
+fn withdraw(folder: Path, withdrawal: Withdrawal) -> Text {
+  claim if succeeds {
+    any store.withdraw(from, saved) returned _ { from == folder and saved == withdrawal }
+  }
+
+  changed = store.withdraw(folder, withdrawal) catch e {
+    fail Failure { problem: :store_failed, message: "the withdrawal isn't confirmed: {e}" }
+  }
+
+  "confirmed withdrawal, {points_text(changed)} changed\n"
+}
+
 fn query(folder: Path, satellite: Text?, points: [Text]) -> Text {
   // The answer is made from the stored table, and has just the points that were asked for.
   claim if succeeds { report.format returned result }
@@ -171,6 +202,7 @@ fn run(options: Options) {
   output = match options.command {
     :upload(files) => upload(folder, files)
     :latest(satellite, points) => query(folder, satellite, points)
+    :withdraw(selection) => withdraw(folder, as_typed(selection))
   }
 
   io.write_stdout(output) catch e {
@@ -180,6 +212,12 @@ fn run(options: Options) {
 
 fn main() -> u8 {
   options = cli.read<Options>("beacon") catch e { return cli.report(e) }
+
+  // Otherwise `--station oslo --station perth` would be confirmed, but only apply to perth.
+  if options.command is :withdraw(_) {
+    _ = cli.read<Options>("beacon", reject_repeats: true) catch e { return cli.report(e) }
+  }
+
   run(options) catch failure {
     return io.report(failure.problem.exit_code, "beacon: {system.unquoted_line(failure.message)}")
   }

@@ -291,6 +291,77 @@ test "a query's names are matched exactly" with scenarios {
   })
 }
 
+// Runs a command that has to succeed, and returns what it printed.
+fn output_of(command: Str, input: Str = "") -> Text {
+  answer = run_command("-s store {command}", input: input)
+  expect answer.exit_code == 0 and answer.stderr == ""
+  answer.stdout
+}
+
+test "withdrawing a frame with a garbled reboot count brings back the true values" with scenarios {
+  with_tool(() => {
+    _ = send(frame(4, 10, `"mode":"science"`) + frame(68, 20, `"mode":"science","spin":3`))
+    _ = send(frame(4, 500, `"mode":"safe"`))
+    for changed in ["2 points", "0 points"] {
+      expect output_of("withdraw --satellite cube --reboots 68 --seconds 20")
+        == "confirmed withdrawal, {changed} changed\n"
+      expect rows() == [`cube mode "safe" 4 500 oslo 2027-01-07T08:00:00.000Z`]
+    }
+
+    expect run_command("-s store latest cube spin")
+      == CommandResult { exit_code: 1, stderr: "beacon: no value is known for spin of cube\n" }
+  })
+}
+
+test "a withdrawal covers later uploads, whose confirmations count what it matches" with scenarios {
+  with_tool(() => {
+    _ = send("")
+    expect output_of("withdraw --station perth") == "confirmed withdrawal, 0 points changed\n"
+    (good, bad) = (frame(1, 1, `"volts":7.9`), frame(1, 2, `"volts":0`, "perth"))
+    expect output_of("upload", good + bad)
+      == "confirmed 2 frames, 1 point updated, 1 frame withdrawn\n"
+    expect output_of("upload", bad.repeat(1_000) + frame(1, 3, "", "perth"))
+      == "confirmed 1,001 frames, 0 points updated, 1,001 frames withdrawn\n"
+    expect output_of("upload", good) == "confirmed 1 frame, 0 points updated\n"
+    expect rows() == ["cube volts 7.9 1 1 oslo 2027-01-07T08:00:00.000Z"]
+  })
+}
+
+test "a withdrawal matches a name of any characters, up to 200 bytes" with scenarios {
+  name = each("-", "-x", "é".repeat(100), "\u{10feff}")
+  with_tool(() => {
+    _ = send(frame(1, 1, `"volts":7.9`, name, satellite: name))
+    argument = system.decode_file_name(name)
+    expect output_of("withdraw --satellite={argument} --station={argument}")
+      == "confirmed withdrawal, 1 point changed\n"
+  })
+}
+
+test "options that break a rule are refused before the store is looked at" with scenarios {
+  (eight, nine) = ("2027-01-07T08:00:00Z", "2027-01-07T09:00:00Z")
+  mistakes: List<(Text, Text)> = [
+    ("", "--satellite or --station is needed"),
+    ("--from {eight} --until {nine}", "--satellite or --station is needed"),
+    ("--station oslo --reboots 4", "--reboots needs --satellite"),
+    ("--satellite cube --seconds 4", "--seconds needs --reboots"),
+    ("--station oslo --from {nine} --until {eight}", "--from must be before --until"),
+    ("--station oslo --from {eight} --until 2027-01-07T09:00:00+01:00", "must be before"),
+    ("--station oslo --from 2027-01-07T08:00:00", "--from has to be a time"),
+    ("--satellite cube --reboots -1", "--reboots"),
+    ("--satellite cube --reboots 4 --seconds 0.5", "--seconds"),
+    ("--satellite=", "can't be empty"),
+    ("--station {"é".repeat(100)}e", "can't be longer than 200 bytes"),
+    ("--station {system.decode_file_name([0xff])}", "a name must be UTF-8"),
+    ("--station oslo --station perth", "--station was given twice"),
+  ]
+  with_tool(
+    () => for (options, message) in mistakes {
+      answer = run_command("-s store withdraw {options}")
+      expect answer.exit_code == 2 and answer.stdout == "" and answer.stderr.contains(message)
+    }
+  )
+}
+
 // Generated frames have few distinct values, so that ties and duplicates are common.
 type Small = Int where 0 <= it <= 2
 

@@ -21,12 +21,14 @@ type Command =
   | upload(file: List<cli.FileOrDash>)
   | latest(satellite: Text?, point: List<Text>)  // print the latest values, or just those named
   | withdraw(Withdrawal)  // set aside the frames that fit all of the options, now and later
+  | restore(Withdrawal)  // lift the withdrawal that has exactly these options
 
 Options is cli.Cli { store as "-s --store FOLDER", command as "COMMAND" }
 
 table Problem      | exit_code: u8 {
   invalid_frame    | 1
   no_value         | 1
+  no_withdrawal    | 1
   invalid_name     | 2
   unreadable_input | 2
   store_failed     | 3
@@ -168,6 +170,19 @@ fn withdraw(folder: Path, withdrawal: Withdrawal) -> Text {
   "confirmed withdrawal, {points_text(changed)} changed\n"
 }
 
+fn restore(folder: Path, withdrawal: Withdrawal) -> Text {
+  claim if succeeds {
+    any store.restore(from, lifted) returned some(_) { from == folder and lifted == withdrawal }
+  }
+
+  outcome = store.restore(folder, withdrawal) catch e {
+    fail Failure { problem: :store_failed, message: "the restore isn't confirmed: {e}" }
+  }
+
+  changed = outcome else fail Failure { problem: :no_withdrawal, message: "no such withdrawal" }
+  "confirmed restore, {points_text(changed)} changed\n"
+}
+
 fn query(folder: Path, satellite: Text?, points: [Text]) -> Text {
   // The answer is made from the stored table, and has just the points that were asked for.
   claim if succeeds { report.format returned result }
@@ -203,6 +218,7 @@ fn run(options: Options) {
     :upload(files) => upload(folder, files)
     :latest(satellite, points) => query(folder, satellite, points)
     :withdraw(selection) => withdraw(folder, as_typed(selection))
+    :restore(selection) => restore(folder, as_typed(selection))
   }
 
   io.write_stdout(output) catch e {
@@ -214,7 +230,7 @@ fn main() -> u8 {
   options = cli.read<Options>("beacon") catch e { return cli.report(e) }
 
   // Otherwise `--station oslo --station perth` would be confirmed, but only apply to perth.
-  if options.command is :withdraw(_) {
+  if options.command is :withdraw(_) | :restore(_) {
     _ = cli.read<Options>("beacon", reject_repeats: true) catch e { return cli.report(e) }
   }
 

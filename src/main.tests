@@ -313,6 +313,23 @@ test "withdrawing a frame with a garbled reboot count brings back the true value
   })
 }
 
+test "a restore lifts only the withdrawal that has exactly its options" with scenarios {
+  with_tool(() => {
+    _ = send("")
+    _ = output_of("withdraw --station oslo --from 2027-01-07T09:00:00+01:00")
+    _ = send(frame(1, 1, `"volts":7.9`))
+    exact = "--station oslo --from 2027-01-07T08:00:00Z"
+    refusal = CommandResult { exit_code: 1, stderr: "beacon: no such withdrawal\n" }
+    for options in ["--station oslo", "{exact} --satellite cube", exact.replace("Z", ".000001Z")] {
+      expect run_command("-s store restore {options}") == refusal
+    }
+
+    expect output_of("restore {exact}") == "confirmed restore, 1 point changed\n"
+    expect rows() == ["cube volts 7.9 1 1 oslo 2027-01-07T08:00:00.000Z"]
+    expect run_command("-s store restore {exact}") == refusal
+  })
+}
+
 test "a withdrawal covers later uploads, whose confirmations count what it matches" with scenarios {
   with_tool(() => {
     _ = send("")
@@ -339,6 +356,7 @@ test "a withdrawal matches a name of any characters, up to 200 bytes" with scena
 
 test "options that break a rule are refused before the store is looked at" with scenarios {
   (eight, nine) = ("2027-01-07T08:00:00Z", "2027-01-07T09:00:00Z")
+  command = each("withdraw", "restore")
   mistakes: List<(Text, Text)> = [
     ("", "--satellite or --station is needed"),
     ("--from {eight} --until {nine}", "--satellite or --station is needed"),
@@ -356,7 +374,7 @@ test "options that break a rule are refused before the store is looked at" with 
   ]
   with_tool(
     () => for (options, message) in mistakes {
-      answer = run_command("-s store withdraw {options}")
+      answer = run_command("-s store {command} {options}")
       expect answer.exit_code == 2 and answer.stdout == "" and answer.stderr.contains(message)
     }
   )

@@ -145,6 +145,25 @@ pub fn withdraw(folder: Path, withdrawal: Withdrawal) -> Size {
   before.count_changes(state.latest)
 }
 
+// Lifts the withdrawal, and returns how many points changed. Returns none if it isn't in force.
+pub fn restore(folder: Path, withdrawal: Withdrawal) -> Size? {
+  _turn = wait_to_change(folder)
+  var state = State.new()
+  log = open_log(folder, edit state)
+  if not state.withdrawals.has(withdrawal) {
+    // A restore that was killed may have lifted it, and a power loss mustn't undo that now.
+    commit(log, none, state)
+    return none
+  }
+
+  // The frames are applied on top of the stored table, so no point can go back.
+  state.withdrawals.retain(other => other != withdrawal)
+  before = copy state.latest
+  apply_kept_frames(folder, edit state)
+  commit(log, records.encode_snapshot(state), state)
+  before.count_changes(state.latest)
+}
+
 // Takes an upload's turn, but fails without making anything if there's no store.
 fn wait_to_change(folder: Path) -> io.Lock {
   // The turn would make the gate, so without one, look first as a query does.

@@ -219,6 +219,7 @@ fn expect_refused() {
   expect load("store") fails error.Error { cause: :damaged, .. }
   expect save("store", batch(4, "volts", "6.1")) fails error.Error { cause: :damaged, .. }
   expect withdraw("store", second_six) fails error.Error { cause: :damaged, .. }
+  expect restore("store", second_six) fails error.Error { cause: :damaged, .. }
   expect store_files() == files
 }
 
@@ -360,12 +361,16 @@ test "each value of an older store is withdrawn by itself, and nothing older is 
   expect withdraw("store", Withdrawal { satellite: "cube", reboots: 4 }) == 2
   expect load("store").readings.keys().map(id => id.point).filter(point => point != "amps")
     == ["heater"]
+  expect restore("store", Withdrawal { satellite: "cube", reboots: 4 }) == 2
+  expect load("store").readings == before
 }
 
-test "a withdrawal that needs lost or damaged frames changes no file"
+test "a withdrawal or a restore that needs lost or damaged frames changes no file"
     with Fs, Disk, FileInfo, FileControl = FakeDisk.new() {
   _ = save("store", batch(5, "volts", "7.9"))
   _ = save("store", batch(6, "volts", "0.0"))
+  in_force = Withdrawal { satellite: "cube" }
+  _ = withdraw("store", in_force)
   match each(Loss.all) {
     :nothing => Fs.write_file(
       "store/telemetry.frames",
@@ -376,16 +381,22 @@ test "a withdrawal that needs lost or damaged frames changes no file"
 
   files = copy Fs.files
   expect withdraw("store", second_six) fails error.Error { cause: :damaged, .. }
+  expect restore("store", in_force) fails error.Error { cause: :damaged, .. }
   expect Fs.files == files
+
+  // These need no frames.
+  expect withdraw("store", in_force) == 0 and restore("store", second_six) is none
 }
 
-test "a withdrawal makes nothing where there's no store"
+test "a withdrawal or a restore makes nothing where there's no store"
     with Fs, Disk, FileInfo, FileControl = FakeDisk.new() {
   expect withdraw("store", second_six) fails _
+  expect restore("store", second_six) fails _
   expect not io.exists("store")
 
   io.make_folders("store")
   expect withdraw("store", second_six) fails error.Error { cause: :missing, .. }
+  expect restore("store", second_six) fails error.Error { cause: :missing, .. }
   expect io.list_names("store").is_empty()
 }
 

@@ -22,6 +22,7 @@ type Command =
   | latest(satellite: Text?, point: List<Text>)  // print the latest values, or just those named
   | withdraw(Withdrawal)  // set aside the frames that fit all of the options, now and later
   | restore(Withdrawal)  // lift the withdrawal that has exactly these options
+  | withdrawals  // list the withdrawals that are in force
 
 Options is cli.Cli { store as "-s --store FOLDER", command as "COMMAND" }
 
@@ -204,6 +205,14 @@ fn query(folder: Path, satellite: Text?, points: [Text]) -> Text {
   report.format(known, ids)
 }
 
+fn list_withdrawals(folder: Path) -> Text {
+  in_force = store.load_withdrawals(folder) catch e {
+    fail Failure { problem: :store_failed, message: "can't read the store: {e}" }
+  }
+
+  report.format_withdrawals(in_force)
+}
+
 fn run(options: Options) {
   // Nothing is confirmed until the upload that was asked for has succeeded.
   claim never uses Stdout except [io.write_stdout]
@@ -219,6 +228,7 @@ fn run(options: Options) {
     :latest(satellite, points) => query(folder, satellite, points)
     :withdraw(selection) => withdraw(folder, as_typed(selection))
     :restore(selection) => restore(folder, as_typed(selection))
+    :withdrawals => list_withdrawals(folder)
   }
 
   io.write_stdout(output) catch e {

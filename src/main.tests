@@ -344,6 +344,61 @@ test "a withdrawal covers later uploads, whose confirmations count what it match
   })
 }
 
+test "two withdrawals overlap, cover a later upload, and are lifted in turn" with scenarios {
+  first_pass = """
+    \{"satellite":"cube","reboots":4,"seconds":10,"station":"oslo","heard_at":"2027-01-07T08:00:00Z","points":\{"volts":7.9,"mode":"science"}}
+    \{"satellite":"cube","reboots":68,"seconds":20,"station":"perth","heard_at":"2027-01-07T08:00:10Z","points":\{"volts":7.8,"mode":"science","spin":3}}
+    \{"satellite":"cube","reboots":4,"seconds":500,"station":"oslo","heard_at":"2027-01-07T08:08:11Z","points":\{"volts":6.4,"mode":"safe"}}
+    \{"satellite":"cube","reboots":4,"seconds":500,"station":"perth","heard_at":"2027-01-07T08:08:10Z","points":\{"volts":6.4,"mode":"safe"}}
+    \{"satellite":"arc","reboots":1,"seconds":7,"station":"perth","heard_at":"2027-01-07T09:00:00Z","points":\{"amps":0.2}}
+    \{"satellite":"arc","reboots":1,"seconds":5,"station":"oslo","heard_at":"2027-01-07T08:59:58Z","points":\{"amps":0.3}}
+    """
+  second_pass = """
+    \{"satellite":"cube","reboots":4,"seconds":900,"station":"perth","heard_at":"2027-01-07T08:14:50Z","points":\{"heater":true}}
+    \{"satellite":"cube","reboots":4,"seconds":6000,"station":"perth","heard_at":"2027-01-07T09:39:50Z","points":\{"volts":6.9}}
+    """
+  garbled = "--satellite cube --reboots 68 --seconds 20"
+  until = "--until 2027-01-07T09:00:00Z"
+  with_tool(() => {
+    expect send(first_pass).stdout == "confirmed 6 frames, 4 points updated\n"
+    expect output_of("withdraw {garbled}") == "confirmed withdrawal, 3 points changed\n"
+    expect output_of("withdraw --station perth --from 2027-01-07T09:00:10+01:00 {until}")
+      == "confirmed withdrawal, 2 points changed\n"
+    expect output_of("upload", second_pass)
+      == "confirmed 2 frames, 1 point updated, 1 frame withdrawn\n"
+
+    listed = """
+      SATELLITE  REBOOTS  SECONDS  STATION  FROM                      UNTIL
+      -          -        -        perth    2027-01-07T08:00:10.000Z  2027-01-07T09:00:00.000Z
+      cube       68       20       -        -                         -
+
+      """
+    expect output_of("withdrawals") == listed
+    expect output_of("restore {garbled}") == "confirmed restore, 0 points changed\n"
+
+    shown = """
+      SATELLITE  POINT  VALUE   REBOOTS  SECONDS  STATION  HEARD AT
+      arc        amps   0.2     1        7        perth    2027-01-07T09:00:00.000Z
+      cube       mode   "safe"  4        500      oslo     2027-01-07T08:08:11.000Z
+      cube       volts  6.9     4        6000     perth    2027-01-07T09:39:50.000Z
+
+      """
+    expect output_of("latest") == shown
+    expect output_of("restore --station perth --from 2027-01-07T08:00:10Z {until}")
+      == "confirmed restore, 4 points changed\n"
+    expect output_of("withdrawals") == "SATELLITE  REBOOTS  SECONDS  STATION  FROM  UNTIL\n"
+  })
+}
+
+test "on a missing store, the commands for withdrawals make nothing" with scenarios {
+  command = each("withdraw --station oslo", "restore --station oslo", "withdrawals")
+  with_tool(() => {
+    answer = run_command("-s store {command}")
+    expect answer.exit_code == 3 and answer.stdout == ""
+    expect not main_host().run_function(() => io.exists("store") catch e { panic("{e}") })
+  })
+}
+
 test "a withdrawal matches a name of any characters, up to 200 bytes" with scenarios {
   name = each("-", "-x", "é".repeat(100), "\u{10feff}")
   with_tool(() => {

@@ -1,10 +1,15 @@
-// Answers an operator's query from the table.
+// Answers an operator's queries.
 import json
 import unicode
 import ordering/latest { Latest, PointId }
+import ordering/withdrawals { Withdrawal }
 
 const headings: List<Text> = [
   "SATELLITE", "POINT", "VALUE", "REBOOTS", "SECONDS", "STATION", "HEARD AT",
+]
+
+const withdrawal_headings: List<Text> = [
+  "SATELLITE", "REBOOTS", "SECONDS", "STATION", "FROM", "UNTIL",
 ]
 
 const max_aligned_bytes = 200
@@ -70,6 +75,40 @@ pub fn format(known: Latest, ids: [PointId]) -> Text {
   }
 
   line_up(rows)
+}
+
+pub fn format_withdrawals(in_force: [Withdrawal]) -> Text {
+  var rows: List<List<Text>> = [withdrawal_headings]
+  for withdrawal in in_force.sorted_by(sort_key) {
+    cells = [
+      withdrawal.satellite.map(name => show_option_name(name)),
+      withdrawal.reboots.map(reboots => "{reboots}"),
+      withdrawal.seconds.map(seconds => "{seconds}"),
+      withdrawal.station.map(name => show_option_name(name)),
+      withdrawal.from.map(from => "{from}"),
+      withdrawal.until.map(until => "{until}"),
+    ]
+    rows.push(cells.map(cell => cell else "-"))
+  }
+
+  line_up(rows)
+}
+
+// An option that was left out gets a value that's below any real one.
+fn sort_key(row: Withdrawal) -> (Text, Int, Int, Text, Int, Int) {
+  (
+    row.satellite else "",
+    row.reboots else -1,
+    row.seconds else -1,
+    row.station else "",
+    row.from?.micros() else Int.min_value(),
+    row.until?.micros() else Int.min_value(),
+  )
+}
+
+// A plain dash stands for an option that was left out.
+fn show_option_name(name: Str) -> Text {
+  if name == "-" { `"-"` } else { show_name(name) }
 }
 
 // A name that could be taken for another, or for two cells, is shown as a JSON string.

@@ -68,3 +68,38 @@ test "a row can be read back exactly, and hides nothing" (
 test "so can a row of any text at all" (id: PointId, value: Text, station: Name) {
   expect_exact_row(id, value, station)
 }
+
+test "withdrawals are sorted by each column in turn, with left-out options first" {
+  (early, late) = (Moment.from_seconds(-1), Moment.from_seconds(60))
+  in_order: List<Withdrawal> = [
+    Withdrawal { station: "-" },
+    Withdrawal { station: "oslo", until: early },
+    Withdrawal { station: "oslo", until: late },
+    Withdrawal { station: "oslo", from: early },
+    Withdrawal { station: "oslo", from: early + 1us, until: late },
+    Withdrawal { station: "perth " },
+    Withdrawal { satellite: "+" },
+    Withdrawal { satellite: "-", station: "oslo" },
+    Withdrawal { satellite: "-", reboots: 0 },
+    Withdrawal { satellite: "-", reboots: 9, seconds: 9 },
+    Withdrawal { satellite: "-", reboots: 9, seconds: 10 },
+    Withdrawal { satellite: "-", reboots: 10 },
+  ]
+  expected = """
+    SATELLITE  REBOOTS  SECONDS  STATION   FROM                         UNTIL
+    -          -        -        "-"       -                            -
+    -          -        -        oslo      -                            1969-12-31T23:59:59.000Z
+    -          -        -        oslo      -                            1970-01-01T00:01:00.000Z
+    -          -        -        oslo      1969-12-31T23:59:59.000Z     -
+    -          -        -        oslo      1969-12-31T23:59:59.000001Z  1970-01-01T00:01:00.000Z
+    -          -        -        "perth "  -                            -
+    +          -        -        -         -                            -
+    "-"        -        -        oslo      -                            -
+    "-"        0        -        -         -                            -
+    "-"        9        9        -         -                            -
+    "-"        9        10       -         -                            -
+    "-"        10       -        -         -                            -
+
+    """
+  expect format_withdrawals(each(in_order, in_order.reversed())) == expected
+}

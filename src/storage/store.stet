@@ -236,8 +236,14 @@ fn run_writer(state: State) {
   }, records.is_readable)
 }
 
-// Returns the stored table. It only needs permission to read.
-pub fn load(folder: Path) -> Latest {
+// Returns the stored table.
+pub fn load(folder: Path) -> Latest { read_state(folder).latest }
+
+// Returns the withdrawals that are in force.
+pub fn load_withdrawals(folder: Path) -> List<Withdrawal> { read_state(folder).withdrawals }
+
+// This only needs permission to read.
+fn read_state(folder: Path) -> State {
   // Either file may be the one in use, so both are synced before anything is read.
   claim before wal.read(_, _, _) {
     every number in 0..=1 {
@@ -257,5 +263,5 @@ pub fn load(folder: Path) -> Latest {
 
   var state = State.new()
   wal.read(folder, log_name, record => records.replay(edit state, record))
-  state.latest
+  state
 }

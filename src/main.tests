@@ -515,6 +515,111 @@ test "any named query is answered, or says just which name has no value" (histor
   })
 }
 
+data Selection {
+  satellite: Bool?,
+  reboots: Small?,
+  seconds: Small?,
+  station: Small?,
+  from: Small?,
+  hours: Small?,  // `until` is this many hours after `from`, and one more.
+}
+
+// Leaves out or adds options until the rest are allowed together.
+fn Selection.allowed(self) -> Selection {
+  reboots = if @satellite is none { none } else { @reboots }
+  Selection {
+    ..self,
+    reboots,
+    seconds: if reboots is none { none } else { @seconds },
+    station: if @satellite is none { some(@station else 0) } else { @station },
+  }
+}
+
+fn Selection.until(self) -> Int? { @hours.map(hours => (@from else 0) + hours + 1) }
+
+fn Selection.options(self) -> Text {
+  [
+    @satellite.map(satellite => "--satellite {satellite}"),
+    @reboots.map(reboots => "--reboots {reboots}"),
+    @seconds.map(seconds => "--seconds {seconds}"),
+    @station.map(station => "--station s{station}"),
+    @from.map(hour => "--from 2027-01-07T0{hour}:00:00Z"),
+    @until().map(hour => "--until 2027-01-07T0{hour}:00:00Z"),
+  ]
+    .filter_map(option => option)
+    .join(" ")
+}
+
+fn Selection.fits(self, heard: Heard) -> Bool {
+  (@satellite else heard.satellite) == heard.satellite
+    and (@reboots else heard.reboots) == heard.reboots
+    and (@seconds else heard.seconds) == heard.seconds
+    and (@station else heard.station) == heard.station
+    and (@from else 0) <= heard.hour < (@until() else 24)
+}
+
+fn remaining(history: [Heard], in_force: [Selection]) -> List<Heard> {
+  history.filter(heard => not in_force.any(selection => selection.fits(heard)))
+}
+
+// Says how many points have a row that's in only one of the two answers.
+fn points_changed(before: [Text], after: [Text]) -> Text {
+  changed = (before + after).filter(row => before.has(row) != after.has(row))
+  points = Set.of(changed.map(row => row.words().list()[..2].join(" ")))
+  points.size.with_noun("point", "points")
+}
+
+// A restore picks one of the withdrawals so far, which may already have been lifted.
+type Step = upload(List<Heard>) | withdraw(Selection) | restore(Small)
+type Steps = List<Step> where it.size <= 12
+
+test "any uploads, withdrawals and restores show and count what a model does" (
+  first: List<Heard>,
+  steps: Steps,
+) with scenarios {
+  set_time_limit(120s)
+  with_tool(() => {
+    _ = send(first.map(heard => heard.line()).join(""))
+    var history = copy first, made = List<Selection>(), in_force = List<Selection>()
+    for step in steps {
+      before = model_rows(remaining(history, in_force))
+      match step {
+        :upload(batch) => {
+          history.extend(batch)
+          updated = points_changed(before, model_rows(remaining(history, in_force)))
+          withdrawn = batch.size - remaining(batch, in_force).size
+          ending = if withdrawn == 0 { "" } else { ", {frames_text(withdrawn)} withdrawn" }
+          expect output_of("upload", batch.map(heard => heard.line()).join(""))
+            == "confirmed {frames_text(batch.size)}, {updated} updated{ending}\n"
+        }
+        :withdraw(drawn) => {
+          selection = drawn.allowed()
+          made.push(selection)
+          in_force.push_unique(selection)
+          changed = points_changed(before, model_rows(remaining(history, in_force)))
+          expect output_of("withdraw {selection.options()}")
+            == "confirmed withdrawal, {changed} changed\n"
+        }
+        :restore(age) => {
+          selection = made.last_items(age + 1).first() else continue
+          expected = if in_force.has(selection) {
+            in_force.retain(other => other != selection)
+            changed = points_changed(before, model_rows(remaining(history, in_force)))
+            CommandResult { stdout: "confirmed restore, {changed} changed\n" }
+          } else {
+            CommandResult { exit_code: 1, stderr: "beacon: no such withdrawal\n" }
+          }
+
+          expect run_command("-s store restore {selection.options()}") == expected
+        }
+      }
+
+      expect rows() == model_rows(remaining(history, in_force))
+      expect output_of("withdrawals").lines().size == 1 + in_force.size
+    }
+  })
+}
+
 // Two passes, each of which has news for the store and for the other.
 fn write_passes() {
   write_file("first", frame(1, 50, `"volts":7.1,"amps":0.1`) + frame(2, 5, `"mode":"safe"`))

@@ -650,6 +650,75 @@ test "whatever fails in the upload that makes the store, it can be run again" wi
   })
 }
 
+table Change | arguments: Str {
+  upload     | "-s store upload second"
+  withdraw   | "-s store withdraw --satellite cube --reboots 2"
+  restore    | "-s store restore --station perth"
+}
+
+const both_queries: List<Text> = ["-s store latest", "-s store withdrawals"]
+
+// Makes a store in which each `Change` changes some points.
+fn prepare_changes() {
+  write_passes()
+  expect run_command("-s store upload first").exit_code == 0
+  _ = output_of("withdraw --station perth")
+  _ = output_of("upload", frame(1, 60, `"amps":0.3,"mode":"idle"`, "perth"))
+}
+
+test "whatever fails, a withdrawal or a restore is whole or absent, and a confirmed one lasts"
+    with scenarios {
+  set_time_limit(120s)
+  change = each(Change.withdraw, Change.restore)
+  with_tool(() => {
+    prepare_changes()
+    check_all_or_nothing(change.arguments, reads: both_queries, ignored_files: [length_note])
+  })
+}
+
+// Checks that the kept frames give the table that's shown, by hiding them all and bringing them
+// back.
+fn expect_frames_match_table() {
+  shown = rows()
+  expect run_command("-s store withdraw --satellite cube").exit_code == 0
+  expect rows().is_empty()
+  expect run_command("-s store restore --satellite cube").exit_code == 0
+  expect rows() == shown
+}
+
+test "whatever fails, the kept frames are those of the uploads that show" with scenarios {
+  set_time_limit(120s)
+  is_new_store = each(false, true)
+  with_tool(() => {
+    if is_new_store { write_passes() } else { prepare_changes() }
+    simulate(() => {
+      _ = run_command("-s store upload second")
+      _ = send(frame(3, 1, `"heater":true`))
+    })
+
+    expect send(frame(3, 2, `"radio":true`)).exit_code == 0
+    power_loss()
+    expect_frames_match_table()
+  })
+}
+
+const first_format = embed "storage/first_format/"
+
+test "whatever fails in the first change to an older store, its values are kept" with scenarios {
+  set_time_limit(120s)
+  command = each("upload second", "withdraw --station lima")
+  with_tool(() => {
+    write_passes()
+    for (name, contents) in first_format { write_file("store/{name}", contents) }
+    old_rows = rows()
+    simulate(() => _ = run_command("-s store {command}"))
+    expect run_command("-s store {command}").exit_code == 0
+    power_loss()
+    expect_frames_match_table()
+    expect rows("cube heater mode volts") == old_rows
+  })
+}
+
 // Whether the log still has a record that the disk failed to sync. That's the one case in which a
 // power loss may take back what a query has shown.
 fn has_failed_sync() -> Bool { main_host().edit_disk(disk => disk.has_lost_writes()) }
@@ -718,15 +787,32 @@ test "two commands at once act as if one ran after the other" with scenarios {
   })
 }
 
-test "queries run side by side, but don't overtake an upload that's waiting" with scenarios {
+test "a withdrawal or a restore takes turns with every other command" with scenarios {
+  set_time_limit(120s)
+  (first, second) = each(
+    (Change.upload.arguments, Change.withdraw.arguments),
+    (Change.withdraw.arguments, Change.upload.arguments),
+    (Change.withdraw.arguments, Change.restore.arguments),
+    (Change.restore.arguments, Change.restore.arguments),
+    (Change.restore.arguments, "-s store latest"),
+    ("-s store withdrawals", Change.withdraw.arguments),
+  )
   with_tool(() => {
-    _ = send(frame(1, 1, `"volts":7.0`))
+    prepare_changes()
+    check_concurrent(first, second, reads: both_queries)
+  })
+}
+
+test "queries run side by side, but don't overtake a change that's waiting" with scenarios {
+  (change, shown) = each(("upload pass", " 7.1 "), ("withdraw --station oslo", " 6.9 "))
+  with_tool(() => {
+    _ = send(frame(1, 1, `"volts":7.0`) + frame(1, 0, `"volts":6.9`, "perth"))
     write_file("pass", frame(1, 2, `"volts":7.1`))
     (uploading, late_query) = main_host().run_function(() => {
       _slow_query = io.lock("store/", shared: true) catch e { panic("{e}") }
       expect rows() == ["cube volts 7.0 1 1 oslo 2027-01-07T08:00:00.000Z"]
 
-      first = start_command("-s store upload pass")
+      first = start_command("-s store {change}")
       wait(1s)
       second = start_command("-s store latest")
       wait(1s)
@@ -735,7 +821,7 @@ test "queries run side by side, but don't overtake an upload that's waiting" wit
     })
 
     expect uploading.wait_for_exit(1s) == 0 and late_query.wait_for_exit(1s) == 0
-    expect late_query.stdout().contains(" 7.1 ")
+    expect late_query.stdout().contains(shown)
   })
 }
 

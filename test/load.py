@@ -66,3 +66,9 @@ for station, upload in uploads.items():
         assert start_upload(station).wait() == 0
 
 assert query() == expected
+
+# The kept frames give the same table, so no killed upload has spoiled them.
+for command, table in [("withdraw", {}), ("restore", expected)]:
+    changes = [subprocess.Popen(BEACON + [command, "--station", station]) for station in stations]
+    assert all(change.wait() == 0 for change in changes)
+    assert query() == table

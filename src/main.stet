@@ -54,6 +54,10 @@ spec fn gains_only_from_frames(before: [Frame], after: [Frame]) -> Bool {
   }
 }
 
+spec fn all_have_short_names(uploaded: [Frame]) -> Bool {
+  every frame in uploaded { frame.has_short_names() }
+}
+
 // Adds each frame in a file, or else in standard input, to `batch`.
 fn read_frames(path: Path?, edit batch: Batch) {
   // It reads the input to its end, and only gives up on a failed read or an invalid frame.
@@ -76,6 +80,7 @@ fn read_frames(path: Path?, edit batch: Batch) {
   }
 
   claim gains_only_from_frames(old batch.frames, batch.frames)
+  claim if all_have_short_names(old batch.frames) { all_have_short_names(batch.frames) }
 
   var reader = io.reader_or_stdin(path), line_number = 0
   while reader.read_line() is some(line) {
@@ -120,9 +125,7 @@ fn upload(folder: Path, files: [cli.FileOrDash]) -> Text {
   }
 
   // It never adds a name of over 200 bytes, since each name is stored with every one of its points.
-  claim before store.save(_, saved, _) {
-    every frame in saved.frames { frame.has_short_names() }
-  }
+  claim before store.save(_, saved, _) { all_have_short_names(saved.frames) }
 
   var batch = Batch.new()
   {
@@ -220,6 +223,11 @@ fn run(options: Options) {
     if options.command is :upload(named) {
       any upload(into, files) returned _ { into == options.store.path() and files == named }
     }
+  }
+
+  claim before io.write_stdout(_) {
+    (if options.command is :withdraw(_) { withdraw returned _ })
+      and (if options.command is :restore(_) { restore returned _ })
   }
 
   folder = options.store.path()

@@ -1,7 +1,8 @@
 // The rules that compare one history of frames with another. Nothing calls these functions. Each
-// runs the real table on any frames at all, and is proved to return true.
+// holds for any frames at all, and those that run the real table are proved to return true.
 import ./latest { Frame, Latest, PointId, winner }
 import ./readings { Reading }
+import ./withdrawals { Withdrawal, is_best_of, is_set_aside }
 
 // The reading that a point has after these frames.
 spec fn best(frames: [Frame], id: PointId) -> Reading? {
@@ -56,4 +57,51 @@ pub fn an_upload_is_like_applying_each_frame(earlier: [Frame], uploaded: [Frame]
   news = known.news_in(after(uploaded))
   known.merge(news)
   known.readings == after(earlier + uploaded).readings
+}
+
+// What a store has to hold, given every frame that was uploaded and the withdrawals in force. A
+// withdrawal makes such a table from nothing, and the next two lemmas cover the other commands.
+spec fn is_right(table: Latest, uploaded: [Frame], in_force: [Withdrawal]) -> Bool {
+  is_best_of(table, Latest.new(), uploaded, in_force)
+}
+
+pub proof fn an_upload_keeps_the_table_right(
+  stored: Latest,
+  saved: Latest,
+  earlier: [Frame],
+  uploaded: [Frame],
+  in_force: [Withdrawal],
+) {
+  require is_right(stored, earlier, in_force), is_best_of(saved, stored, uploaded, in_force)
+  claim is_right(saved, earlier + uploaded, in_force)
+}
+
+pub proof fn a_restore_keeps_the_table_right(
+  stored: Latest,
+  saved: Latest,
+  uploaded: [Frame],
+  in_force: [Withdrawal],
+  left: [Withdrawal],
+) {
+  require every withdrawal in left { in_force.has(withdrawal) }
+  require is_right(stored, uploaded, in_force), is_best_of(saved, stored, uploaded, left)
+  claim is_right(saved, uploaded, left)
+}
+
+// `remaining` has the frames that no withdrawal matches, in any order.
+pub fn it_is_as_if_only_the_rest_were_uploaded(
+  table: Latest,
+  uploaded: [Frame],
+  in_force: [Withdrawal],
+  remaining: [Frame],
+) -> Bool {
+  proved require is_right(table, uploaded, in_force)
+  proved require every frame in uploaded { is_set_aside(frame, in_force) or remaining.has(frame) }
+  proved require every frame in remaining {
+    uploaded.has(frame) and not is_set_aside(frame, in_force)
+  }
+
+  claim result
+
+  table.readings == after(remaining).readings
 }

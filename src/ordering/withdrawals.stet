@@ -1,7 +1,7 @@
 // Which frames an operator has set aside.
 pub module
 
-import ./latest { Frame, Latest, PointId, winner }
+import ./latest { Frame, Latest, PointId, covers, winner }
 import ./readings { Count, ShortName }
 
 // It matches each frame that fits all of the fields that are given.
@@ -57,4 +57,24 @@ pub fn admit(edit table: Latest, frame: Frame, in_force: [Withdrawal]) -> Bool {
   if is_set_aside(frame, in_force) { return false }
   table.apply(frame)
   true
+}
+
+// Whether each point in `table` has the best of its reading in `start`, and its readings in the
+// frames that aren't set aside.
+pub spec fn is_best_of(
+  table: Latest,
+  start: Latest,
+  frames: [Frame],
+  in_force: [Withdrawal],
+) -> Bool {
+  every id: PointId {
+    shown = table.readings.get(id)
+    covers(shown, start.readings.get(id))
+      and (every frame in frames {
+        is_set_aside(frame, in_force) or covers(shown, frame.reading_of(id))
+      })
+      and (shown == start.readings.get(id) or any frame in frames {
+        not is_set_aside(frame, in_force) and frame.reading_of(id) == shown
+      })
+  }
 }

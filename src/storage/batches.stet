@@ -31,6 +31,11 @@ pub fn Batch.add(edit self, take frame: Frame) {
 
 // Returns a frame for each reading in the table.
 pub fn Batch.of_readings(table: Latest) -> Batch {
+  claim every id, reading in table.readings { result.frames.has(Frame.of_reading(id, reading)) }
+  claim every frame in result.frames {
+    any id, reading in table.readings { frame == Frame.of_reading(id, reading) }
+  }
+
   var batch = Batch.new()
   for id, reading in table.readings { batch.add(Frame.of_reading(id, reading)) }
   batch

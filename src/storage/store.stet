@@ -4,8 +4,8 @@ pub module
 import error
 import io
 import tasks
-import ordering/latest { Latest, PointId, covers, winner }
-import ordering/withdrawals { Withdrawal, admit }
+import ordering/latest { Frame, Latest, PointId, covers, never_goes_back }
+import ordering/withdrawals { Withdrawal, admit, is_best_of, is_set_aside }
 import server/wal
 import ./archive { Extent }
 import ./batches { Batch }
@@ -71,6 +71,16 @@ fn sync_log(folder: Path) {
 
 // Adds the batch to the kept frames, and returns their extent for the log to record.
 fn keep(folder: Path, state: State, batch: Batch) -> Extent {
+  claim if succeeds {
+    last archive.append(into, _, added) returned extent
+      and into == folder
+      and identical(added, batch)
+      and extent == result
+  }
+
+  // The file is only begun again if the log counts nothing in it.
+  claim before archive.create(_, _) { state.kept.size == 0 }
+
   // The frames of a failed upload are about to be written over, so a power loss mustn't bring back
   // a record that counts them.
   var kept = state.kept
@@ -87,12 +97,26 @@ fn keep(folder: Path, state: State, batch: Batch) -> Extent {
 
 // Returns each point's best reading in the frames that aren't set aside, and how many are.
 fn sift(batch: Batch, in_force: [Withdrawal]) -> (Latest, Size) {
+  claim is_best_of(result.0, Latest.new(), batch.frames, in_force)
+  claim result.1 == batch.frames.count(frame => is_set_aside(frame, in_force))
+
   var best = Latest.new(), withdrawn: Size = 0
   for at in 0..batch.size() {
+    invariant is_best_of(best, Latest.new(), batch.frames[..at], in_force)
+    invariant withdrawn == batch.frames[..at].count(frame => is_set_aside(frame, in_force))
+
     if not admit(edit best, batch.frame_at(at), in_force) { withdrawn += 1 }
   }
 
   (best, withdrawn)
+}
+
+// Whether `news` has each reading in `after` that differs from the one in `before`, and no other.
+spec fn is_news(news: Latest, before: Latest, after: Latest) -> Bool {
+  every id: PointId {
+    now = after.readings.get(id)
+    news.readings.get(id) == if now == before.readings.get(id) { none } else { now }
+  }
 }
 
 // How many points an upload updated, and how many of its frames were set aside.
@@ -108,6 +132,30 @@ pub fn save(folder: Path, batch: Batch, checkpoint_bytes: Size = 4 << 20) -> Sav
   // What's stored is read once, after the wait for a turn.
   claim open_log.calls.size <= 1
   claim before open_log(_, into) { into == State.new() and turns.wait_to_write returned _ }
+
+  // It adds the best readings that aren't set aside, and takes no point back.
+  claim before commit(_, _, after) {
+    any open_log(_, stored) returned _ {
+      is_best_of(after.latest, stored.latest, batch.frames, stored.withdrawals)
+        and never_goes_back(stored.latest, after.latest)
+        and after.withdrawals == stored.withdrawals
+    }
+  }
+
+  // Unless there are no frames, they're kept first, and the record counts them and has the news.
+  claim before commit(_, record, after) {
+    any open_log(_, stored) returned _ {
+      if record is some(encoded) {
+        (any keep(_, _, added) returned extent { identical(added, batch) and extent == after.kept })
+          and any news: Latest {
+            records.is_upload(encoded, news, after.kept)
+              and is_news(news, stored.latest, after.latest)
+          }
+      } else {
+        batch.size() == 0 and after == stored
+      }
+    }
+  }
 
   io.make_folders(folder)
   _turn = turns.wait_to_write(folder)
@@ -129,6 +177,29 @@ pub fn save(folder: Path, batch: Batch, checkpoint_bytes: Size = 4 << 20) -> Sav
 
 // Sets aside the frames that match, and returns how many points changed.
 pub fn withdraw(folder: Path, withdrawal: Withdrawal) -> Size {
+  claim if succeeds { commit returned _ }
+  claim commit.calls.size <= 1 and open_log.calls.size <= 1
+  claim before open_log(_, into) { into == State.new() and turns.wait_to_write returned _ }
+
+  // A repeat changes nothing. Otherwise the table is made again, from the frames that remain.
+  claim before commit(_, record, after) {
+    any open_log(_, stored) returned _ {
+      if stored.withdrawals.has(withdrawal) {
+        record is none and after == stored
+      } else {
+        record is some(encoded)
+          and records.is_snapshot(encoded, after)
+          and after.withdrawals == stored.withdrawals + [withdrawal]
+          and (last keep returned extent and extent == after.kept)
+          and any apply_kept_frames(_, _, _, _) returned frames {
+            is_best_of(after.latest, Latest.new(), frames, after.withdrawals)
+          }
+      }
+    }
+  }
+
+  claim before apply_kept_frames(from, kept, _, _) { from == folder and keep returned kept }
+
   _turn = wait_to_change(folder)
   var state = State.new()
   log = open_log(folder, edit state)
@@ -140,13 +211,44 @@ pub fn withdraw(folder: Path, withdrawal: Withdrawal) -> Size {
   state.kept = keep(folder, state, Batch.new())
   state.withdrawals.push(withdrawal)
   before = replace(edit state.latest, Latest.new())
-  apply_kept_frames(folder, edit state)
+  _ = apply_kept_frames(folder, state.kept, state.withdrawals, edit state.latest)
   commit(log, records.encode_snapshot(state), state)
   before.count_changes(state.latest)
 }
 
 // Lifts the withdrawal, and returns how many points changed. Returns none if it isn't in force.
 pub fn restore(folder: Path, withdrawal: Withdrawal) -> Size? {
+  claim if succeeds { commit returned _ }
+  claim commit.calls.size <= 1 and open_log.calls.size <= 1
+  claim before open_log(_, into) { into == State.new() and turns.wait_to_write returned _ }
+  claim if succeeds {
+    any open_log(_, stored) returned _ {
+      (result is none) == not stored.withdrawals.has(withdrawal)
+    }
+  }
+
+  // It lifts just that withdrawal, adds the best readings that remain, and takes no point back.
+  claim before commit(_, record, after) {
+    any open_log(_, stored) returned _ {
+      if stored.withdrawals.has(withdrawal) {
+        record is some(encoded)
+          and records.is_snapshot(encoded, after)
+          and after.withdrawals == stored.withdrawals.filter(other => other != withdrawal)
+          and after.kept == stored.kept
+          and never_goes_back(stored.latest, after.latest)
+          and any apply_kept_frames(_, _, _, _) returned frames {
+            is_best_of(after.latest, stored.latest, frames, after.withdrawals)
+          }
+      } else {
+        record is none and after == stored
+      }
+    }
+  }
+
+  claim before apply_kept_frames(from, kept, _, _) {
+    from == folder and any open_log(_, stored) returned _ { kept == stored.kept }
+  }
+
   _turn = wait_to_change(folder)
   var state = State.new()
   log = open_log(folder, edit state)
@@ -159,7 +261,7 @@ pub fn restore(folder: Path, withdrawal: Withdrawal) -> Size? {
   // The frames are applied on top of the stored table, so no point can go back.
   state.withdrawals.retain(other => other != withdrawal)
   before = copy state.latest
-  apply_kept_frames(folder, edit state)
+  _ = apply_kept_frames(folder, state.kept, state.withdrawals, edit state.latest)
   commit(log, records.encode_snapshot(state), state)
   before.count_changes(state.latest)
 }
@@ -183,12 +285,40 @@ fn fail_if_no_log(folder: Path) {
   }
 }
 
-// Applies each kept frame that isn't set aside.
-fn apply_kept_frames(folder: Path, edit state: State) {
-  var reader = archive.open(folder, state.kept)
-  while reader.next_frame() is some(frame) {
-    _ = admit(edit state.latest, frame, state.withdrawals)
+// Applies each kept frame that isn't set aside. The result, for proofs, is every frame that it
+// read.
+fn apply_kept_frames(
+  folder: Path,
+  kept: Extent,
+  in_force: [Withdrawal],
+  edit table: Latest,
+) -> ProofOnly<List<Frame>> {
+  claim before archive.open(from, extent) { from == folder and extent == kept }
+  claim if succeeds {
+    last archive.Reader.next_frame returned none and archive.Reader.next_frame never failed
   }
+
+  claim if succeeds { has_just_the_frames_read(result) }
+  claim if succeeds { is_best_of(table, old table, result, in_force) }
+
+  var reader = archive.open(folder, kept), frames: ProofOnly<List<Frame>> = proof_only([])
+  while reader.next_frame() is some(frame) {
+    invariant is_best_of(table, old table, frames, in_force)
+
+    _ = admit(edit table, frame, in_force)
+    frames = proof_only(frames + [frame])
+  }
+
+  frames
+}
+
+spec fn has_just_the_frames_read(frames: [Frame]) -> Bool {
+  (every archive.Reader.next_frame(_) returned next {
+    if next is some(frame) { frames.has(frame) }
+  })
+    and every frame in frames {
+      any archive.Reader.next_frame(_) returned next { next == frame }
+    }
 }
 
 // Writes the record, if there is one, and then syncs the log and closes it. `state` is what the

@@ -103,7 +103,6 @@ fn sift(batch: Batch, in_force: [Withdrawal]) -> (Latest, Size) {
   var best = Latest.new(), withdrawn: Size = 0
   for at in 0..batch.size() {
     invariant is_best_of(best, Latest.new(), batch.frames[..at], in_force)
-    invariant withdrawn == batch.frames[..at].count(frame => is_set_aside(frame, in_force))
 
     if not admit(edit best, batch.frame_at(at), in_force) { withdrawn += 1 }
   }

@@ -55,7 +55,7 @@ In rules 6, 7 and 9, withdrawals and restores count as uploads, and `withdrawals
   Repeating a withdrawal needs none, and nor does a query.
 - An upload is refused as damaged if telemetry.frames is missing or too short. It doesn't read the
   kept frames, so it doesn't notice other damage to them.
-- Once this version has saved anything in a store, earlier versions refuse it as damaged.
+- Once this version has saved anything in a store, earlier versions refuse to open it.
 - A query's rows are sorted by satellite and point.
 - A name is shown as a JSON string if it has a control or invisible character, a space at either end,
   two spaces in a row or a leading quote, as in `"cube "` or `"cube\u200e"`. Such characters are
@@ -73,7 +73,7 @@ In rules 6, 7 and 9, withdrawals and restores count as uploads, and `withdrawals
   after a crash. If the log, the note and the kept frames are all gone, an upload starts a new log,
   and says so. So check each copy.
 - The store's files start out private to the user who made them. A query only needs to read them,
-  but it's refused if the disk won't sync them.
+  but it's refused if the disk won't sync them. telemetry.frames starts with the log's permissions.
 - An upload makes an empty folder, gate, in the store. A query that may not read and search it is
   still answered, but doesn't give way to a waiting upload, so rule 6 doesn't cover it.
 - A turn has no time limit, so a command that's suspended in its turn, or while it waits for one,

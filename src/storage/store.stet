@@ -126,7 +126,7 @@ pub data Saved { updated: Size, withdrawn: Size }
 // A checkpoint replaces the log once that has grown by `checkpoint_bytes`.
 pub fn save(folder: Path, batch: Batch, checkpoint_bytes: Size = 4 << 20) -> Saved {
   claim if succeeds { commit returned _ }
-  claim commit.calls.size <= 1
+  claim commit.calls.size <= 1 and wal.write.calls.size <= 1
 
   // What's stored is read once, after the wait for a turn.
   claim open_log.calls.size <= 1
@@ -177,7 +177,7 @@ pub fn save(folder: Path, batch: Batch, checkpoint_bytes: Size = 4 << 20) -> Sav
 // Sets aside the frames that match, and returns how many points changed.
 pub fn withdraw(folder: Path, withdrawal: Withdrawal) -> Size {
   claim if succeeds { commit returned _ }
-  claim commit.calls.size <= 1 and open_log.calls.size <= 1
+  claim commit.calls.size <= 1 and wal.write.calls.size <= 1 and open_log.calls.size <= 1
   claim before open_log(_, into) { into == State.new() and turns.wait_to_write returned _ }
 
   // A repeat changes nothing. Otherwise the table is made again, from the frames that remain.
@@ -218,7 +218,7 @@ pub fn withdraw(folder: Path, withdrawal: Withdrawal) -> Size {
 // Lifts the withdrawal, and returns how many points changed. Returns none if it isn't in force.
 pub fn restore(folder: Path, withdrawal: Withdrawal) -> Size? {
   claim if succeeds { commit returned _ }
-  claim commit.calls.size <= 1 and open_log.calls.size <= 1
+  claim commit.calls.size <= 1 and wal.write.calls.size <= 1 and open_log.calls.size <= 1
   claim before open_log(_, into) { into == State.new() and turns.wait_to_write returned _ }
   claim if succeeds {
     any open_log(_, stored) returned _ {
@@ -366,7 +366,13 @@ fn run_writer(state: State) {
 }
 
 // Returns the stored table.
-pub fn load(folder: Path) -> Latest { read_state(folder).latest }
+pub fn load(folder: Path) -> Latest {
+  claim if succeeds {
+    any read_state(from) returned state { from == folder and identical(state.latest, result) }
+  }
+
+  read_state(folder).latest
+}
 
 // Returns the withdrawals that are in force.
 pub fn load_withdrawals(folder: Path) -> List<Withdrawal> { read_state(folder).withdrawals }

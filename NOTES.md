@@ -1,13 +1,16 @@
 # Notes
 
 ## Open questions about the spec
-None.
+- The ticket says that a cleared point is unknown "until a frame brings it a value again". Does a
+  late frame, from before the null, count? Here it doesn't, since that would break rules 1 and 3.
 
 ## Rules that must always hold
 1. A late frame never replaces a newer value. Newer means a higher reboot count, or the same count
-   and more seconds, so a later boot wins even when its seconds are smaller.
+   and more seconds, so a later boot wins even when its seconds are smaller. A null is ordered in
+   the same way, so a late null clears nothing, and a late value doesn't undo a newer null.
 2. A newer frame that no withdrawal matches always shows, with the station that heard it and when.
-   It touches only the points that it carries, of its own satellite.
+   It touches only the points that it carries, of its own satellite. A null shows as a missing row,
+   and clears only the point that it's given for.
 3. The same frames leave the same state, in any order and however they're split into uploads.
 4. A duplicate frame changes no answer, though it's kept and takes room on the disk.
 5. After a crash, the store has exactly what was confirmed. An upload, a withdrawal or a restore
@@ -19,9 +22,10 @@ None.
 10. `latest` shows exactly what it would if only the frames that no withdrawal in force matches had
     been uploaded, whatever order the uploads and withdrawals came in.
 11. Only a withdrawal can take a point back to an older frame, or remove it. An upload or a restore
-    never does.
+    never does, except that a newer null removes its point.
 12. A withdrawal or a restore that needs lost or damaged frames is refused, and changes nothing.
 13. No command's memory grows with the frames that are already kept.
+14. `latest` never shows a null, or a row for a cleared point.
 
 In rules 6, 7 and 9, withdrawals and restores count as uploads, and `withdrawals` as a query.
 
@@ -30,7 +34,8 @@ In rules 6, 7 and 9, withdrawals and restores count as uploads, and `withdrawals
   copy never changes a value, but the credit goes to the station that heard it first, and then to
   the first by name. A station whose clock is far behind therefore takes the credit.
 - If two frames have the same reboot count and second, and disagree, the value whose JSON text sorts
-  first is kept. That depends on no upload order and no ground clock.
+  first is kept, and any value is kept over a null. That depends on no upload order and no ground
+  clock.
 - A reboot count is trusted. After a frame with one that's too high, its points ignore true frames
   until the count catches up. The way out is to withdraw that frame.
 - `reboots` and `seconds` are whole numbers from 0 up. A fraction of a second is refused.
@@ -42,11 +47,13 @@ In rules 6, 7 and 9, withdrawals and restores count as uploads, and `withdrawals
   frame can carry such a satellite or point, so those values are never updated. Nor can a
   withdrawal give such a name, so it has to match those values by their other fields.
 - A value is kept as it was written, so `7.9` and `7.90` differ. A point's kind of value may change.
-- A value of null, NaN or Infinity, or a point that's named twice in a frame, is refused. Leave out
-  a point with no value.
+- A value of NaN or Infinity, or a point that's named twice in a frame, is refused.
+- A null for a point that has no value isn't counted, but it still keeps older values from showing,
+  even those that are uploaded later.
 - Blank lines and a frame's unknown fields are skipped.
 - An upload stops at its first invalid frame, and names the file and the line.
-- A point counts as updated if anything about it changed, even just the station that's credited.
+- A point counts as updated if anything in its row changed, even just the station that's credited.
+  One that has no row before or after doesn't count.
 - Every frame is kept, in telemetry.frames, even one with no points. Nothing lists or erases them.
 - A withdrawal with an option that's given twice is refused, and so is a restore.
 - Withdrawals are never merged. A restore lifts just one, and its frames stay set aside if another
@@ -55,7 +62,8 @@ In rules 6, 7 and 9, withdrawals and restores count as uploads, and `withdrawals
   Repeating a withdrawal needs none, and nor does a query.
 - An upload is refused as damaged if telemetry.frames is missing or too short. It doesn't read the
   kept frames, so it doesn't notice other damage to them.
-- Once this version has saved anything in a store, earlier versions refuse to open it.
+- Once this version has saved anything in a store, versions from before withdrawals refuse to open
+  it. One from before nulls refuses it as damaged if it has to read a null, and never shows one.
 - A query's rows are sorted by satellite and point.
 - A name is shown as a JSON string if it has a control or invisible character, a space at either end,
   two spaces in a row or a leading quote, as in `"cube "` or `"cube\u200e"`. Such characters are
@@ -63,6 +71,7 @@ In rules 6, 7 and 9, withdrawals and restores count as uploads, and `withdrawals
 - A row with a name or a value of over 200 bytes is shown in full, but isn't lined up with the others.
 - A query that names anything unknown prints no rows, and says "no value is known for arc", or
   "no value is known for amps of cube". A satellite that has only sent empty `points` is unknown.
+  So is one whose points are all cleared, and the message then names just the satellite.
 - A query may show an upload that was cut off after its write, and syncs that upload first. But if
   the disk had already failed to sync it, a power loss before the next upload takes those values
   back. Nothing confirmed is lost.

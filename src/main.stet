@@ -193,7 +193,7 @@ fn query(folder: Path, satellite: Text?, points: [Text]) -> Text {
   claim before report.format(shown, rows) {
     (any store.load(from) returned stored { from == folder and identical(stored, shown) })
       and every id: PointId {
-        rows.has(id) == (shown.readings.has(id) and report.is_asked_for(id, satellite, points))
+        rows.has(id) == (shown.has_value(id) and report.is_asked_for(id, satellite, points))
       }
   }
 

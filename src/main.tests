@@ -136,7 +136,7 @@ test "a name may have 200 bytes once its escapes are read, and a value more" wit
 test "longer names that a store already has are still queried, and outlast uploads" with scenarios {
   (satellite, point, station) = ("s".repeat(201), "p".repeat(300), "x".repeat(1_000))
   time = OnboardTime { reboots: 1, seconds: 2 }
-  values = Map.of_pairs([(Name(point), Text("7"))])
+  values = Map.of_pairs([(Name(point), some(Text("7")))])
   var earlier = Batch.new()
   earlier.add(Frame { satellite, time, station, heard_at: Moment.epoch(), values })
   expected = ["{satellite} {point} 7 1 2 {station} 1970-01-01T00:00:00.000Z"]

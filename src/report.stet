@@ -23,26 +23,30 @@ pub spec fn is_asked_for(id: PointId, satellite: Text?, points: [Text]) -> Bool 
 }
 
 // Returns the points that a query asks for. With no `points` that's all of the satellite's, and
-// with no satellite it's everything.
+// with no satellite it's everything. A cleared point is treated like one that was never heard.
 pub fn select(known: Latest, satellite: Text?, points: [Text]) -> List<PointId> {
   claim if succeeds {
     every id: PointId {
-      result.has(id) == (known.readings.has(id) and is_asked_for(id, satellite, points))
+      result.has(id) == (known.has_value(id) and is_asked_for(id, satellite, points))
     }
   }
 
   // It's refused just when it names something unknown.
   claim succeeds
     == if satellite is some(named) {
-      (any id, _ in known.readings { id.satellite == named }) and every wanted in points {
-        any id, _ in known.readings { id.satellite == named and id.point == wanted }
-      }
+      (any id, _ in known.readings { known.has_value(id) and id.satellite == named })
+        and every wanted in points {
+          any id, _ in known.readings {
+            known.has_value(id) and id.satellite == named and id.point == wanted
+          }
+        }
     } else {
       true
     }
 
-  name = satellite else return known.readings.keys()
-  ids = known.readings.keys().filter(id => id.satellite == name)
+  with_values = known.readings.filter_map((id, reading) => reading.value.map(_ => id))
+  name = satellite else return with_values
+  ids = with_values.filter(id => id.satellite == name)
   if ids.is_empty() { fail NoValue { subject: show_name(name) } }
   if points.is_empty() { return ids }
 
@@ -60,13 +64,15 @@ pub fn select(known: Latest, satellite: Text?, points: [Text]) -> List<PointId> 
 
 // The rows are sorted, because the table's own order shows which frames arrived first.
 pub fn format(known: Latest, ids: [PointId]) -> Text {
+  proved require every id in ids { known.has_value(id) }
+
   var rows: List<List<Text>> = [headings]
   for id in ids.sorted_by(id => (id.satellite[..], id.point[..])) {
     reading = known.readings[id]
     rows.push([
       show_name(id.satellite),
       show_name(id.point),
-      escape_hidden(reading.value),
+      escape_hidden(reading.value else panic("a cleared point is never selected")),
       "{reading.time.reboots}",
       "{reading.time.seconds}",
       show_name(reading.station),

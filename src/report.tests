@@ -69,6 +69,21 @@ test "so can a row of any text at all" (id: PointId, value: Text, station: Name)
   expect_exact_row(id, value, station)
 }
 
+test "a cleared point is never selected, nor a satellite that has no others" {
+  time = OnboardTime { reboots: 1, seconds: 2 }
+  cleared = Reading { time, value: none, station: "oslo", heard_at: Moment.epoch() }
+  volts = PointId { satellite: "cube", point: "volts" }
+  known = Latest.of(Map.of_pairs([
+    (volts, Reading { ..cleared, value: "7.9" }),
+    (PointId { satellite: "cube", point: "amps" }, cleared),
+    (PointId { satellite: "arc", point: "volts" }, cleared),
+  ]))
+
+  expect select(known, none, []) == [volts] and select(known, "cube", []) == [volts]
+  expect select(known, "cube", ["volts", "amps"]) fails NoValue { subject: "amps of cube" }
+  expect select(known, "arc", []) fails NoValue { subject: "arc" }
+}
+
 test "withdrawals are sorted by each column in turn, with left-out options first" {
   (early, late) = (Moment.from_seconds(-1), Moment.from_seconds(60))
   in_order: List<Withdrawal> = [

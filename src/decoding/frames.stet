@@ -37,7 +37,7 @@ spec fn is_frame_of(frame: Frame, line: Line) -> Bool {
     and frame.heard_at == line.heard_at
     and line.points is some(points)
     and every point: Name {
-      frame.values.get(point) == points.get(point).map(value => value.json())
+      frame.values.get(point) == points.get(point).map(value => some(value.json()))
     }
 }
 
@@ -78,6 +78,6 @@ pub fn decode(text: [u8]) -> Frame fails InvalidFrame {
     time: OnboardTime { reboots: line.reboots, seconds: line.seconds },
     station: line.station,
     heard_at: line.heard_at,
-    values: Map.of_pairs(points.map((point, value) => (point, value.json()))),
+    values: Map.of_pairs(points.map((point, value) => (point, some(value.json())))),
   }
 }

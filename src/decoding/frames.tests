@@ -47,8 +47,8 @@ test "any frame is read as it was written" (
   points: Map<ShortName, Scalar>,
 ) {
   heard_at = Moment.checked_from_micros(micros) else panic("it's in range")
-  values = Map.of_pairs(points.map((point, value) => (Name(point), value.written())))
-  members = values.map((point, value) => "{json.encode(point)}:{value}").join(",")
+  values = Map.of_pairs(points.map((point, value) => (Name(point), some(value.written()))))
+  members = points.map((point, value) => "{json.encode(point)}:{value.written()}").join(",")
   line = """
     \{"satellite":{json.encode(satellite)},"reboots":{time.reboots},"seconds":{time.seconds},
      "station":{json.encode(station)},"heard_at":"{heard_at}","points":\{{members}}}

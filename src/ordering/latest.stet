@@ -11,7 +11,7 @@ pub data Frame {
   time: OnboardTime,
   station: Name,
   heard_at: Moment,
-  values: Map<Name, Text>,
+  values: Map<Name, Text?>,  // A value of none clears its point.
 }
 
 // Every new frame has to, but those that are made from an older store's values may not.
@@ -65,6 +65,7 @@ pub spec fn never_goes_back(before: Latest, after: Latest) -> Bool {
   }
 }
 
+// A cleared point keeps the reading that cleared it, so that a late frame can't give it a value.
 pub type Latest { pub readonly readings: Map<PointId, Reading> }
   claim every method { never_goes_back(old self, self) }
 
@@ -75,6 +76,12 @@ pub fn Latest.new() -> Latest {
 }
 
 pub fn Latest.of(take readings: Map<PointId, Reading>) -> Latest { Latest { readings } }
+
+// Whether `latest` has a row for the point.
+pub fn Latest.has_value(self, id: PointId) -> Bool {
+  reading = @readings.get(id) else return false
+  reading.value is not none
+}
 
 fn Latest.is_news(self, id: PointId, reading: Reading) -> Bool {
   stored = @readings.get(id) else return true

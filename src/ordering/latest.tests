@@ -1,6 +1,6 @@
 import ./readings { Count }
 
-fn frame(satellite: Name, reboots: Count, seconds: Count, values: List<(Name, Text)>) -> Frame {
+fn frame(satellite: Name, reboots: Count, seconds: Count, values: List<(Name, Text?)>) -> Frame {
   Frame {
     satellite,
     time: OnboardTime { reboots, seconds },
@@ -36,6 +36,16 @@ test "each satellite has its own clock and its own points" {
   known.apply(frame("dove", 1, 1, [("volts", "7.9")]))
   expect known.value("cube", "volts") == "6.1"
   expect known.value("dove", "volts") == "7.9"
+}
+
+test "a null clears just its own point, and a late frame doesn't bring a value back" {
+  var known = Latest.new()
+  known.apply(frame("cube", 1, 1, [("volts", "6.1"), ("amps", "0.2")]))
+  known.apply(frame("dove", 1, 1, [("volts", "7.9")]))
+  known.apply(frame("cube", 1, 9, [("volts", none), ("spin", none)]))
+  known.apply(frame("cube", 1, 5, [("volts", "6.2"), ("spin", "3")]))
+  expect known.value("cube", "volts") is none and known.value("cube", "spin") is none
+  expect known.value("cube", "amps") == "0.2" and known.value("dove", "volts") == "7.9"
 }
 
 test "a batch's news leaves out what's late or already known" {

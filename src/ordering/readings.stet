@@ -21,10 +21,11 @@ pub fn OnboardTime.is_before(self, other: OnboardTime) -> Bool {
   (@reboots, @seconds) < (other.reboots, other.seconds)
 }
 
-// A point's value in one frame, as one station heard it.
+// A point's value in one frame, as one station heard it. If there's none, the frame clears the
+// point.
 pub data Reading {
   time: OnboardTime,
-  value: Text,  // This is JSON, such as 7.90, true or "safe", so that no digit is ever rounded.
+  value: Text?,  // This is JSON, such as 7.90, true or "safe", so that no digit is ever rounded.
   station: Name,
   heard_at: Moment,
 }
@@ -35,8 +36,10 @@ pub fn Reading.supersedes(self, stored: Reading) -> Bool {
   claim if @time.is_before(stored.time) { not result }
   claim if stored.time.is_before(@time) { result }
 
-  // Frames from the same second that disagree are settled by the value's text.
-  claim if @time == stored.time and @value != stored.value { result == (@value < stored.value) }
+  // Frames from the same second that disagree are settled by the value's text, and a null loses.
+  claim if @time == stored.time and @value != stored.value {
+    result == (@value is some(ours) and (if stored.value is some(theirs) { ours < theirs }))
+  }
 
   // Of two copies of a frame, the one that was heard first is kept, and then the first by name.
   claim if @time == stored.time and @value == stored.value {
@@ -48,7 +51,12 @@ pub fn Reading.supersedes(self, stored: Reading) -> Bool {
   if @time != stored.time { return stored.time.is_before(@time) }
 
   // The value is compared first, so that a station's clock can only decide who gets the credit.
-  if @value != stored.value { return @value < stored.value }
+  if @value != stored.value {
+    ours = @value else return false
+    theirs = stored.value else return true
+    return ours < theirs
+  }
+
   if @heard_at != stored.heard_at { return @heard_at < stored.heard_at }
   @station < stored.station
 }

@@ -1,7 +1,7 @@
 fn reading(
   reboots: Count,
   seconds: Count,
-  value: Str = "1",
+  value: Text? = "1",
   station: Name = "oslo",
   heard: u32 = 0,
 ) -> Reading {
@@ -38,4 +38,13 @@ test "the station that heard a frame first is credited, and then the first by na
 
 test "frames that disagree are settled by their values, whoever heard one first" {
   expect beats(reading(3, 9, "7.8", heard: each(0, 2)), reading(3, 9, "7.9", heard: 1))
+}
+
+test "in the same second any value beats a null, whoever heard one first" {
+  value = Text(each("true", "false", "-1", "0", `""`, `"null"`))
+  expect beats(reading(3, 9, value, heard: each(0, 2)), reading(3, 9, none, heard: 1))
+}
+
+test "a null beats an older value, and loses to a newer one" {
+  expect beats(reading(3, 9, none), reading(3, 8)) and beats(reading(4, 0), reading(3, 9, none))
 }

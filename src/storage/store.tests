@@ -82,7 +82,7 @@ test "a store that the first version made is still read, and added to"
     (
       id,
       kept,
-    ) => "{id.satellite} {id.point} {kept.value} {kept.time.reboots} {kept.time.seconds} {kept.station} {kept.heard_at}"
+    ) => "{id.satellite} {id.point} {kept.value else "-"} {kept.time.reboots} {kept.time.seconds} {kept.station} {kept.heard_at}"
   )
   expect rows.sorted() == [
     "cube amps 0.2 1 5 oslo 1970-01-01T00:00:00.000Z",

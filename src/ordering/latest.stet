@@ -147,8 +147,16 @@ pub fn Latest.news_in(self, batch: Latest) -> Latest {
   news
 }
 
-// Counts the points that change, appear or go if `other` takes this table's place.
+// Counts the rows that change, appear or go if this table's `news` is merged into it.
+pub fn Latest.count_updates(self, news: Latest) -> Size {
+  news.readings.count((id, reading) => reading.value is not none or @has_value(id))
+}
+
+// Counts the rows that change, appear or go if `other` takes this table's place.
 pub fn Latest.count_changes(self, other: Latest) -> Size {
-  changed_or_gone = @readings.count((id, reading) => other.readings.get(id) != reading)
-  changed_or_gone + other.readings.count((id, _) => not @readings.has(id))
+  changed_or_gone = @readings.count(
+    (id, reading) => reading.value is not none and other.readings.get(id) != reading
+  )
+  appeared = other.readings.count((id, reading) => reading.value is not none and not @has_value(id))
+  changed_or_gone + appeared
 }

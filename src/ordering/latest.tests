@@ -68,3 +68,19 @@ test "points that change, appear or go are each counted once" {
   after.apply(frame("cube", 1, 1, [("same", "1"), ("changes", "2"), ("appears", "1")]))
   expect before.count_changes(after) == 3 and before.count_changes(before) == 0
 }
+
+test "a null is only counted if it takes a row away, and a value if it brings one back" {
+  (earlier, later, rows): (List<(Name, Text?)>, List<(Name, Text?)>, Int) = each(
+    ([("volts", "7.9")], [("volts", none)], 1),
+    ([("volts", none)], [("volts", "7.9")], 1),
+    ([("volts", none)], [("volts", none)], 0),
+    ([], [("volts", none)], 0),
+  )
+  var before = Latest.new()
+  before.apply(frame("cube", 1, 1, earlier))
+  var after = copy before
+  after.apply(frame("cube", 1, 2, later))
+
+  expect before.count_updates(before.news_in(after)) == rows
+  expect before.count_changes(after) == rows and after.count_changes(before) == rows
+}

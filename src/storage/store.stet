@@ -168,10 +168,11 @@ pub fn save(folder: Path, batch: Batch, checkpoint_bytes: Size = 4 << 20) -> Sav
 
   (best, withdrawn) = sift(batch, state.withdrawals)
   news = state.latest.news_in(best)
+  updated = state.latest.count_updates(news)
   state.kept = keep(folder, state, batch)
   state.latest.merge(news)
   commit(log, records.encode_upload(news, state.kept), state)
-  Saved { updated: news.readings.size, withdrawn }
+  Saved { updated, withdrawn }
 }
 
 // Sets aside the frames that match, and returns how many points changed.

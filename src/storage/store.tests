@@ -6,23 +6,23 @@ import server/scenarios {
   check_all_or_nothing, check_concurrent, main_host, power_loss, run_command,
 }
 
-fn frame(seconds: Count, point: Name, value: Str) -> Frame {
+fn frame(seconds: Count, point: Name, value: Text?) -> Frame {
   Frame {
     satellite: "cube",
     time: OnboardTime { reboots: 1, seconds },
     station: "oslo",
     heard_at: Moment.epoch(),
-    values: Map.of_pairs([(point, Text(value))]),
+    values: Map.of_pairs([(point, value)]),
   }
 }
 
-fn batch(seconds: Count, point: Name, value: Str) -> Batch {
+fn batch(seconds: Count, point: Name, value: Text?) -> Batch {
   var frames = Batch.new()
   frames.add(frame(seconds, point, value))
   frames
 }
 
-fn table_of(seconds: Count, point: Name, value: Str) -> Latest {
+fn table_of(seconds: Count, point: Name, value: Text?) -> Latest {
   var table = Latest.new()
   table.apply(frame(seconds, point, value))
   table
@@ -332,6 +332,14 @@ test "checkpoints keep the log small, and keep points that haven't changed since
 
   // Between checkpoints, the log sets room aside by filling its last page with zeros.
   expect store_files().values().sum(contents => contents.trim_chars("\0").size) < 2_000
+}
+
+test "a null that isn't counted is still saved, and outlasts a checkpoint"
+    with Fs, Disk, FileInfo, FileControl = FakeDisk.new() {
+  expect save("store", batch(6, "volts", none), checkpoint_bytes: 1).updated == 0
+  expect [0, 1].any(number => generations.of_log_file(log_file("store", number)) > 1)
+  expect save("store", batch(5, "volts", "7.9")).updated == 0
+  expect load("store").readings == table_of(6, "volts", none).readings
 }
 
 const second_six = Withdrawal { satellite: "cube", reboots: 1, seconds: 6 }

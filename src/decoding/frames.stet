@@ -19,13 +19,22 @@ data Line {
 
 Line is Json
 
-type Value = json.RawJson where is_scalar(it.text()), "must be a number, a string, true or false"
+type Value = json.RawJson
+  where is_scalar(it.text()), "must be a number, a string, true, false or null"
 
 fn is_scalar(valid_json: Str) -> Bool {
-  // This is how an object, a list and null begin.
-  claim if valid_json.get(0) is some('{' | '[' | 'n') { not result }
+  // This is how an object and a list begin.
+  claim if valid_json.get(0) is some('{' | '[') { not result }
 
-  valid_json.get(0) is some('"' | '-' | '0'..='9' | 't' | 'f')
+  valid_json.get(0) is some('"' | '-' | '0'..='9' | 't' | 'f' | 'n')
+}
+
+// Returns the value's JSON, or none for a null. The string "null" has quotes, so it's a value.
+fn unless_null(value: Value) -> Text? {
+  claim result == if value.json() == "null" { none } else { some(value.json()) }
+
+  written = value.json()
+  if written == "null" { none } else { written }
 }
 
 // Whether the frame says just what the line does.
@@ -37,12 +46,12 @@ spec fn is_frame_of(frame: Frame, line: Line) -> Bool {
     and frame.heard_at == line.heard_at
     and line.points is some(points)
     and every point: Name {
-      frame.values.get(point) == points.get(point).map(value => some(value.json()))
+      frame.values.get(point) == points.get(point).map(value => unless_null(value))
     }
 }
 
 fn explain(mistake: json.Error) -> Text {
-  // This is json's advice for NaN or Infinity, but a null is refused here too.
+  // This is json's advice for NaN or Infinity, but a null would clear the point.
   reason = "{mistake.reason}".replace(
     "send null or a string",
     "if it's a point's value, leave the point out",
@@ -78,6 +87,6 @@ pub fn decode(text: [u8]) -> Frame fails InvalidFrame {
     time: OnboardTime { reboots: line.reboots, seconds: line.seconds },
     station: line.station,
     heard_at: line.heard_at,
-    values: Map.of_pairs(points.map((point, value) => (point, some(value.json())))),
+    values: Map.of_pairs(points.map((point, value) => (point, unless_null(value)))),
   }
 }

@@ -20,19 +20,27 @@ test "every field is read, and values are kept as they were written" {
   }
 }
 
+test "a null clears just its own point, and the string null is a value" {
+  (written, value): (Text, Text?) = each(("null", none), ("\t null ", none), (`"null"`, `"null"`))
+  var expected = decode(sample)
+  expected.values["volts"] = value
+  expect decode(sample.replace("7.90", written)) == expected
+}
+
 test "the time that a frame was heard is kept to the microsecond" {
   (fraction, micros) =
     each((".5", 500_000), (".000001", 1), (".123456", 123_456), (".999999999", 999_999))
   expect decode(sample.replace(":07+", ":07{fraction}+")).heard_at.micros() == 7_000_000 + micros
 }
 
-type Scalar = number(Int) | text(Text) | flag(Bool)
+type Scalar = number(Int) | text(Text) | flag(Bool) | null
 
 fn Scalar.written(self) -> Text {
   match self {
     :number(number) => "{number}"
     :text(text) => json.encode(text)
     :flag(flag) => "{flag}"
+    :null => "null"
   }
 }
 
@@ -47,7 +55,11 @@ test "any frame is read as it was written" (
   points: Map<ShortName, Scalar>,
 ) {
   heard_at = Moment.checked_from_micros(micros) else panic("it's in range")
-  values = Map.of_pairs(points.map((point, value) => (Name(point), some(value.written()))))
+  values = Map.of_pairs(
+    points.map(
+      (point, value) => (Name(point), if value is :null { none } else { some(value.written()) })
+    )
+  )
   members = points.map((point, value) => "{json.encode(point)}:{value.written()}").join(",")
   line = """
     \{"satellite":{json.encode(satellite)},"reboots":{time.reboots},"seconds":{time.seconds},
@@ -86,9 +98,10 @@ table Mistake      | good: Str    | bad: Str                 | message: Str {
   no_station       | `"oslo"`     | `""`                     | "station can't be empty"
   no_time_zone     | "+01:00"     | ""                       | "heard_at must be a date and time, such as 2026-01-02T03:04:05Z"
   no_points        | `"points"`   | `"values"`               | "points is needed"
-  null_value       | "7.90"       | "null"                   | "points.volts must be a number, a string, true or false"
-  list_value       | "7.90"       | "[7]"                    | "points.volts must be a number, a string, true or false"
-  object_value     | "7.90"       | `{"raw": 7}`             | "points.volts must be a number, a string, true or false"
+  list_value       | "7.90"       | "[7]"                    | "points.volts must be a number, a string, true, false or null"
+  object_value     | "7.90"       | `{"raw": 7}`             | "points.volts must be a number, a string, true, false or null"
+  null_in_a_list   | "7.90"       | "[null]"                 | "points.volts must be a number, a string, true, false or null"
+  null_and_value   | `"amps"`     | `"amps": null, "amps"`   | "points.amps appears twice"
   no_satellite     | `"cube"`     | `""`                     | "satellite can't be empty"
   no_point_name    | `"volts"`    | `""`                     | "a point's name can't be empty"
   negative_seconds | "120"        | "-1"                     | "seconds must be at least 0"
@@ -104,6 +117,16 @@ test "a mistake is refused, and its field is named" {
   mistake = each(Mistake.all)
   _ = decode(sample.replace(mistake.good, mistake.bad)) catch e {
     expect e.message == mistake.message
+    return
+  }
+
+  expect false
+}
+
+test "a null is refused for each of a frame's own fields" {
+  field = each("satellite", "reboots", "seconds", "station", "heard_at", "points")
+  _ = decode(sample.replace("\"{field}\":", "\"{field}\": null, \"unknown\":")) catch e {
+    expect e.message.starts_with("{field} ")
     return
   }
 

@@ -508,20 +508,30 @@ test "options that break a rule are refused before the store is looked at" with 
 // Generated frames have few distinct values, so that ties and duplicates are common.
 type Small = Int where 0 <= it <= 2
 
+// As text, null sorts after all of these but true.
+table Sent | json: Str {
+  zero     | "0"
+  one      | "1"
+  two      | "2"
+  null     | "null"
+  word     | `"null"`
+  flag     | "true"
+}
+
 data Heard {
   satellite: Bool,
   reboots: Small,
   seconds: Small,
   station: Small,
   hour: Small,
-  amps: Small?,
-  volts: Small?,
+  amps: Sent?,
+  volts: Sent?,
 }
 
 fn Heard.line(self) -> Text {
   var points = List<Text>()
-  if @volts is some(volts) { points.push("\"volts\":{volts}") }
-  if @amps is some(amps) { points.push("\"amps\":{amps}") }
+  if @volts is some(volts) { points.push("\"volts\":{volts.json}") }
+  if @amps is some(amps) { points.push("\"amps\":{amps.json}") }
   frame(@reboots, @seconds, points.join(","), "s{@station}", @hour, "{@satellite}")
 }
 
@@ -530,13 +540,16 @@ fn model_rows(history: [Heard]) -> List<Text> {
   var expected = List<Text>()
   for satellite in [false, true] {
     for point in ["amps", "volts"] {
-      var candidates = List<(Int, Int, Int, Int, Int)>()
+      var candidates = List<(Int, Int, Bool, Text, Int, Int)>()
       for heard in history.filter(heard => heard.satellite == satellite) {
-        value = (if point == "amps" { heard.amps } else { heard.volts }) else continue
-        candidates.push((-heard.reboots, -heard.seconds, value, heard.hour, heard.station))
+        sent = (if point == "amps" { heard.amps } else { heard.volts }) else continue
+        candidates.push(
+          (-heard.reboots, -heard.seconds, sent is :null, sent.json, heard.hour, heard.station)
+        )
       }
 
-      (reboots, seconds, value, hour, station) = candidates.min() else continue
+      (reboots, seconds, is_cleared, value, hour, station) = candidates.min() else continue
+      if is_cleared { continue }
       expected.push(
         "{satellite} {point} {value} {-reboots} {-seconds} s{station} 2027-01-07T0{hour}:00:00.000Z"
       )
@@ -769,6 +782,16 @@ test "whatever fails, the kept frames are those of the uploads that show" with s
     expect send(frame(3, 2, `"radio":true`)).exit_code == 0
     power_loss()
     expect_frames_match_table()
+  })
+}
+
+test "whatever fails, an upload's nulls and values are saved together" with scenarios {
+  with_tool(() => {
+    _ = send(frame(1, 1, `"volts":7.9,"temp":21.5`))
+    write_file("off", frame(1, 2, `"volts":7.8,"temp":null`))
+    check_all_or_nothing("-s store upload off", reads: ["-s store latest"], ignored_files: [
+      length_note,
+    ])
   })
 }
 

@@ -53,8 +53,8 @@ pub spec fn winner(stored: Reading?, offered: Reading?) -> Reading? {
 // Whether `kept` is the reading that was offered, or one that supersedes it.
 pub spec fn covers(kept: Reading?, offered: Reading?) -> Bool { winner(kept, offered) == kept }
 
-// No point is dropped, or goes back to an earlier boot or an earlier second of the same boot. This
-// is written from the spec, and doesn't use `supersedes`.
+// No point is forgotten, even if it's cleared, or goes back to an earlier boot or an earlier second
+// of the same boot. This is written from the spec, and doesn't use `supersedes`.
 pub spec fn never_goes_back(before: Latest, after: Latest) -> Bool {
   every id: PointId {
     if before.readings.get(id) is some(was) {
@@ -63,6 +63,13 @@ pub spec fn never_goes_back(before: Latest, after: Latest) -> Bool {
         and (now.time.reboots > was.time.reboots or now.time.seconds >= was.time.seconds)
     }
   }
+}
+
+// Whether the frame has a null for this very point, and is from a later time than `reading`.
+pub spec fn Frame.clears(self, id: PointId, reading: Reading) -> Bool {
+  @satellite == id.satellite
+    and @values.get(id.point) is some(none)
+    and reading.time.is_before(@time)
 }
 
 // A cleared point keeps the reading that cleared it, so that a late frame can't give it a value.
@@ -100,6 +107,21 @@ fn Latest.offer(edit self, id: PointId, reading: Reading) {
 pub fn Latest.apply(edit self, frame: Frame) {
   claim every id: PointId {
     @readings.get(id) == winner((old @readings).get(id), frame.reading_of(id))
+  }
+
+  // A newer null for a point takes its value away, and nothing else does.
+  claim every id, was in old @readings {
+    if was.value is not none { @has_value(id) == not frame.clears(id, was) }
+  }
+
+  // A point with no value gets one from any frame that brings one, unless that's older than a null.
+  claim every id: PointId {
+    if not (old self).has_value(id) {
+      @has_value(id)
+        == (frame.satellite == id.satellite
+          and frame.values.get(id.point) is some(some(_))
+          and not ((old @readings).get(id) is some(cleared) and frame.time.is_before(cleared.time)))
+    }
   }
 
   for point, value in frame.values {

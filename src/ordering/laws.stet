@@ -88,6 +88,21 @@ pub proof fn a_restore_keeps_the_table_right(
   claim is_right(saved, uploaded, left)
 }
 
+// An upload or a restore only takes a value away for a newer null that isn't set aside.
+pub proof fn only_a_newer_null_removes_a_row(
+  stored: Latest,
+  saved: Latest,
+  frames: [Frame],
+  in_force: [Withdrawal],
+) {
+  require is_best_of(saved, stored, frames, in_force)
+  claim every id, was in stored.readings {
+    if was.value is not none and not saved.has_value(id) {
+      any frame in frames { frame.clears(id, was) and not is_set_aside(frame, in_force) }
+    }
+  }
+}
+
 // `remaining` has the frames that no withdrawal matches, in any order.
 pub fn it_is_as_if_only_the_rest_were_uploaded(
   table: Latest,

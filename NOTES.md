@@ -63,7 +63,7 @@ In rules 6, 7 and 9, withdrawals and restores count as uploads, and `withdrawals
 - An upload is refused as damaged if telemetry.frames is missing or too short. It doesn't read the
   kept frames, so it doesn't notice other damage to them.
 - Once this version has saved anything in a store, versions from before withdrawals refuse to open
-  it. One from before nulls refuses it as damaged if it has to read a null, and never shows one.
+  it. One from before nulls refuses any command that has to read a null, and never shows one.
 - A query's rows are sorted by satellite and point.
 - A name is shown as a JSON string if it has a control or invisible character, a space at either end,
   two spaces in a row or a leading quote, as in `"cube "` or `"cube\u200e"`. Such characters are

@@ -44,9 +44,12 @@ pub fn select(known: Latest, satellite: Text?, points: [Text]) -> List<PointId> 
       true
     }
 
-  with_values = known.readings.filter_map((id, reading) => reading.value.map(_ => id))
-  name = satellite else return with_values
-  ids = with_values.filter(id => id.satellite == name)
+  ids = known.readings.filter_map((id, reading) => {
+    is_wanted = satellite is none or satellite == id.satellite
+    if is_wanted and reading.value is not none { id } else { none }
+  })
+
+  name = satellite else return ids
   if ids.is_empty() { fail NoValue { subject: show_name(name) } }
   if points.is_empty() { return ids }
 

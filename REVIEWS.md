@@ -79,3 +79,75 @@ README.md or NOTES.md admits each of these. I tried them, and they could hurt a 
    then says that a current value was heard in 1970.
 6. **One suspended query can stop everything.** With a query's lock held, an upload waited, and the
    next query waited behind it. Both said so, and went on when I let go after 22 s.
+
+## 2027-01-07, a second review, of 187ad56
+The code is the same as in the review above, so its bugs stand, and the numbers here go on from
+its own. I found three more bugs. None loses data or shows a wrong value.
+
+I looked where that review didn't, on the built program. All of this held:
+- Power losses. I recorded each command's file operations, cut them off anywhere, and dropped a
+  random part of what wasn't synced. That was 24,000 commands in 3,000 runs, with 12,000 power
+  losses and 8,000 kills, and disk errors among them. Some runs began with an older store, and some
+  had checkpoints. The rows, the withdrawals and the kept frames always matched my model. The check
+  did fail when I made it ignore the syncs of telemetry.frames.
+- Builds of three earlier versions, taking turns with this one on a store.
+- 6,000 changed, cut or zeroed logs, after a kill or a checkpoint, with telemetry.end left alone.
+  Each was refused or gave the right rows.
+- Up to 200 loops of queries against an upload, and 64 loops of uploads against a query. The longest
+  waits were 1.6 s and 6.8 s.
+- Nine million frames, which are 4.9 GB of kept frames, and a value of 2.2 GB.
+- Leap seconds, the years 0 and 9999, odd numbers, closed streams, named pipes, signals, 50,000 input
+  files, and a sync that takes 32 s.
+
+I also tried a disk that fills at 25 different points of an upload, and odd names and store paths.
+The power losses and the full disk were emulated. I didn't try a second user or a network disk.
+
+### Bugs, worst first
+**5. An upload that doesn't fit leaves the disk full, and a withdrawal then fails.**
+- Input: a disk with 10 MB free. Upload a frame of 100 points from oslo, and a frame from perth.
+  Upload 20,000 frames of 30 points, which don't fit. Run `withdraw --station perth`. For the disk,
+  I used ptrace to refuse each write that would take the store's files over 10 MB.
+- Right: the large upload exits 3 and saves nothing, since it "saves all of the frames or none". The
+  store holds 20 KB, so the withdrawal has room, and prints `confirmed withdrawal, 1 point changed`.
+- Seen: the upload exits 3, but the store goes from 20 KB to all 10 MB, and stays there, which leaves
+  nothing for other programs either. The withdrawal exits 3 with "the disk is full" each time that
+  it's run, so perth's value still shows. `upload </dev/null` frees nothing. Uploading any one frame
+  brings the store back to 20 KB, and the withdrawal then works, but no message or page says so.
+
+**6. A name with a NUL in it is accepted, but can't be withdrawn or queried.**
+- Input: upload a frame with `"station":"perth\u0000"`, as from a decoder that pads its names. Try to
+  withdraw that station as `perth`, as `'perth\u0000'`, and as `latest` shows it, `'"perth\u0000"'`.
+  Then upload a frame that also has `"satellite":"cube\u0000"`.
+- Right: either the frame is refused, or there's a way to name it. README.md says "Every frame is
+  kept, so a bad one can be withdrawn", and NOTES.md only excepts older names of over 200 bytes.
+- Seen: each try prints `confirmed withdrawal, 0 points changed`, and the row stays. An argument
+  can't hold a NUL, so the first frame can only be withdrawn by its satellite. The second can't be
+  withdrawn at all, since a withdrawal needs one of the two names. `latest` lists it, but can't be
+  asked for that satellite.
+
+**7. A store's path can't end in `/.`.**
+- Input: upload a frame to `data`, and run `beacon -s data/. latest`.
+- Right: its row, as with `data/`, or `.` from inside the folder.
+- Seen: exit 3, the code for a missing or damaged store, with `"(an invalid path, such as one with a
+  name that's empty, . or .., or contains a slash)"`. `upload` and `withdraw` fail in the same way.
+
+### For the owner to decide
+These follow from README.md or NOTES.md. I tried them, and they could hurt a user.
+
+7. **A withdrawal of a garbled reboot count hides true frames once the satellite reaches it.** After
+   `withdraw --satellite cube --reboots 5`, as in README.md's example with 68, a true frame from boot
+   5 was set aside, and `latest` went on showing boot 4's value. Only the upload's confirmation says
+   so, and it exits 0. Should the example give `--seconds` or `--until` too?
+8. **A mistyped withdrawal is confirmed just like a right one.** `withdraw --station Oslo` matches no
+   frame of oslo's, and prints `confirmed withdrawal, 0 points changed`. So does a right one whose
+   frames aren't the latest. Should it say how many frames it matched?
+9. **NOTES.md says to check each copy, but no query can.** I copied telemetry.frames, uploaded a
+   frame, and then copied the log, as a backup of a store in use might. On that copy `latest`,
+   `withdrawals` and an empty upload all succeed, but a real upload or a withdrawal is refused as
+   damaged. It's rare: 400 copies by `cp` and `tar` during uploads were all sound. Should README.md
+   say how to take a backup? `flock -s data cp -r data backup` waits for an upload's turn to end.
+10. **Bad frames can only be withdrawn one command at a time, and each reads every kept frame.**
+    Withdrawing 30 single frames from a million took 126 s, and other commands wait for each. With
+    nine million frames, one withdrawal took 25 to 29 s. Should one command take several?
+11. **A store on a disk that refuses syncs can't be queried,** which may include an archive on
+    read-only media. With every sync failing with EROFS or EINVAL, `latest` exits 3 on a sound store.

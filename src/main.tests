@@ -1001,3 +1001,33 @@ test "on a full disk an upload isn't confirmed, and queries are still answered" 
     expect send(frame(1, 2, `"volts":7.1`)).stdout == "confirmed 1 frame, 1 point updated\n"
   })
 }
+
+// Runs `f` on the simulated machine, as another program would.
+fn on_host(f: fn() fails io.Error) {
+  main_host().run_function(() => f() catch e { panic("{e}") })
+}
+
+// Does `mv store old; mv other store`.
+fn swap_stores() {
+  io.rename("store", "old", durable: false)
+  io.rename("other", "store", durable: false)
+}
+
+test "a store that's swapped in during an upload keeps its frames" with scenarios {
+  (early, late) = (frame(4, 10, `"volts":7.9`), frame(4, 20, `"volts":0`, "perth"))
+  operation = 10 * each(1..=10)
+  with_tool(() => {
+    _ = send(early)
+    for input in [early, late] { _ = run_command("-s other upload", input: input) }
+    (_, swapped) = sim.pause_at_file_operation(
+      operation,
+      1m,
+      () => send(frame(4, 30, `"amps":0.2`)),
+      _ => on_host(swap_stores),
+    )
+    if swapped is none { on_host(swap_stores) }
+
+    expect output_of("withdraw --station perth") == "confirmed withdrawal, 1 point changed\n"
+    expect rows("cube volts") == ["cube volts 7.9 4 10 oslo 2027-01-07T08:00:00.000Z"]
+  })
+}

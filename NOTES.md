@@ -1,8 +1,7 @@
 # Notes
 
 ## Open questions about the spec
-- The ticket says that a cleared point is unknown "until a frame brings it a value again". Does a
-  late frame, from before the null, count? Here it doesn't, since that would break rules 1 and 3.
+None.
 
 ## Rules that must always hold
 1. A late frame never replaces a newer value. Newer means a higher reboot count, or the same count
@@ -26,6 +25,8 @@
 12. A withdrawal or a restore that needs lost or damaged frames is refused, and changes nothing.
 13. No command's memory grows with the frames that are already kept.
 14. `latest` never shows a null, or a row for a cleared point.
+15. An upload, a withdrawal or a restore only changes the store that it locked, even if that's moved
+    or a link to it is switched.
 
 In rules 6, 7 and 9, withdrawals and restores count as uploads, and `withdrawals` as a query.
 
@@ -81,6 +82,8 @@ In rules 6, 7 and 9, withdrawals and restores count as uploads, and `withdrawals
   copy cuts the log short and also loses that note, the store can open without its last uploads, as
   after a crash. If the log, the note and the kept frames are all gone, an upload starts a new log,
   and says so. So check each copy.
+- If a store is moved or replaced while a change runs or waits for its turn, the change fails, and
+  says so. If it had already begun to write its record, it's confirmed, and is in the moved store.
 - The store's files start out private to the user who made them. A query only needs to read them,
   but it's refused if the disk won't sync them. telemetry.frames starts with the log's permissions.
 - An upload makes an empty folder, gate, in the store. A query that may not read and search it is

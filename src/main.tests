@@ -1109,7 +1109,10 @@ fn run_with_swap(command: Str, swap: Swap, operation: Int, back_after: Int?) -> 
       wait(20s)
     },
   )
-  if swapped is none { return none }
+  if swapped is none {
+    expect process.exit_code() == 0
+    return none
+  }
 
   var in_place = "b"
   if back_after is some(later) {
@@ -1141,6 +1144,10 @@ test "whenever two stores are swapped, a change is made in full to one of them, 
     (a_before, a_after) = before_and_after(trial.first, trial.command)
     (b_before, b_after) = before_and_after(trial.second, trial.command)
 
+    // An upload that fails may still have made the store.
+    _ = run_command("-s blank upload")
+    a_unchanged = [a_before, if trial is :first_upload { contents_of("blank") } else { a_before }]
+
     var operation = 1, harmful = List<Int>()
     loop {
       copy_store(trial.first, "a")
@@ -1149,7 +1156,7 @@ test "whenever two stores are swapped, a change is made in full to one of them, 
 
       (a, b) = (contents_of("a"), contents_of("b"))
       is_made = (a, b) == (a_after, b_before) or (a, b) == (a_before, b_after)
-      is_absent = a == a_before and b == b_before
+      is_absent = a_unchanged.has(a) and b == b_before
       if not ((is_made and exit_code is 0 | 3) or (is_absent and exit_code == 3)) {
         harmful.push(operation)
       }

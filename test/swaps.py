@@ -43,10 +43,10 @@ def before_and_after(store, command):
     return contents("before"), contents("after")
 
 
-def run_with_swap(command, opens):
+def run_with_swap(path, command, opens):
     """Returns the exit code, or None if the command opens fewer files than that."""
     stop = ["-e", "trace=openat2", "-e", f"inject=openat2:signal=STOP:when={opens}"]
-    traced = ["strace", *stop, PROGRAM, "--store", "data", *command]
+    traced = ["strace", *stop, PROGRAM, "--store", path, *command]
     pipes = dict(stdout=subprocess.DEVNULL, stderr=subprocess.PIPE, text=True)
     with subprocess.Popen(traced, process_group=0, **pipes) as process:
         if not any("stopped by SIGSTOP" in line for line in process.stderr):
@@ -74,17 +74,19 @@ for store, station, uploads in [("long", "oslo", 8), ("short", "perth", 1)]:
 with open("pass", "w") as out:
     out.write(frame("quito", 20))
 
+spellings = itertools.cycle(["data", "./data/", os.path.abspath("data"), "long/../data"])
 changes = ["upload pass", "withdraw --satellite cube", "restore --station lima"]
 for command, (first, second) in itertools.product(
     map(str.split, changes), itertools.permutations(["long", "short"])
 ):
+    path = next(spellings)
     a_before, a_after = before_and_after(first, command)
     b_before, b_after = before_and_after(second, command)
     for opens in itertools.count(1):
         shutil.rmtree("old", ignore_errors=True)
         copy(first, "data")
         copy(second, "other")
-        code = run_with_swap(command, opens)
+        code = run_with_swap(path, command, opens)
         if code is None:
             break
 

@@ -12,7 +12,9 @@ import ./batches { Batch }
 // The part of the file that counts. Whatever follows it is left from an upload that was cut off.
 internal data Extent { size: Size = 0, checksum: u32 = 0 }
 
-fn path(folder: Path) -> Path { "{folder}/telemetry.frames" }
+const file_name = "telemetry.frames"
+
+fn path(folder: Path) -> Path { "{folder}/{file_name}" }
 
 internal fn size_on_disk(folder: Path) -> Size { io.stat(path(folder))?.size else 0 }
 
@@ -29,10 +31,10 @@ fn fail_if_short(folder: Path, kept: Extent) {
 }
 
 // Makes an empty file that the same users may access as `like`.
-internal fn create(folder: Path, like: Path) {
-  io.remove(path(folder), durable: false)
-  _ = io.create_new(path(folder), replacing: like)
-  io.sync_parent(path(folder))
+internal fn create(folder: io.Folder, like: Str) {
+  folder.remove(file_name, durable: false)
+  _ = folder.create_new(file_name, replacing: like)
+  folder.sync()
 }
 
 // Writes the frames after those that are `kept`, and returns the extent of them all.

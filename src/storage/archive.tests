@@ -4,8 +4,7 @@ import ordering/readings { OnboardTime }
 with Fs, Disk, FileInfo, FileControl = FakeDisk.new()
 
 fn start() -> Extent {
-  io.make_folders("store")
-  create("store", like: "store/log")
+  create(io.Folder.open_or_create("store"), like: "log")
   Extent {}
 }
 

@@ -3,13 +3,16 @@ pub module
 
 import error
 import io
+import system { Disk }
 import tasks
+import unix { FileInfo }
 import ordering/latest { Frame, Latest, PointId, covers, never_goes_back }
 import ordering/withdrawals { Withdrawal, admit, is_best_of, is_set_aside }
 import server/wal
 import ./archive { Extent }
 import ./batches { Batch }
 import ./generations
+import ./held_folder { HeldFolder }
 import ./records { State }
 import ./turns
 
@@ -35,7 +38,7 @@ fn is_log_begun(folder: Path) -> Bool {
   // noted, after that.
   is_lost = (is_begun and sizes.has(none))
     or (not is_begun and archive.size_on_disk(folder) > 0)
-    or (longest <= max_new_file_bytes and io.exists(note_file(folder)))
+    or (longest <= max_new_file_bytes and io.stat(note_file(folder)) is not none)
   if is_lost {
     fail error.failed("the log is damaged: a file is missing or cut short", :damaged, :store)
   }
@@ -70,10 +73,10 @@ fn sync_log(folder: Path) {
 }
 
 // Adds the batch to the kept frames, and returns their extent for the log to record.
-fn keep(folder: Path, state: State, batch: Batch) -> Extent {
+fn keep(turn: HeldFolder, state: State, batch: Batch) -> Extent {
   claim if succeeds {
     last archive.append(into, _, added) returned extent
-      and into == folder
+      and into == turn.path
       and identical(added, batch)
       and extent == result
   }
@@ -83,12 +86,13 @@ fn keep(folder: Path, state: State, batch: Batch) -> Extent {
 
   // The frames of a failed upload are about to be written over, so a power loss mustn't bring back
   // a record that counts them.
+  folder = turn.path
   var kept = state.kept
   if archive.size_on_disk(folder) > kept.size { sync_log(folder) }
 
   // If there are readings but no frames, an older version made the store.
   if kept.size == 0 {
-    archive.create(folder, like: log_file(folder, 0))
+    archive.create(turn.folder, like: "{log_name}.0")
     kept = archive.append(folder, kept, Batch.of_readings(state.latest))
   }
 
@@ -133,7 +137,7 @@ pub fn save(folder: Path, batch: Batch, checkpoint_bytes: Size = 4 << 20) -> Sav
   claim before open_log(_, into) { into == State.new() and turns.wait_to_write returned _ }
 
   // It adds the best readings that aren't set aside, and takes no point back.
-  claim before commit(_, _, after) {
+  claim before commit(_, _, _, after) {
     any open_log(_, stored) returned _ {
       is_best_of(after.latest, stored.latest, batch.frames, stored.withdrawals)
         and never_goes_back(stored.latest, after.latest)
@@ -142,7 +146,7 @@ pub fn save(folder: Path, batch: Batch, checkpoint_bytes: Size = 4 << 20) -> Sav
   }
 
   // Unless there are no frames, they're kept first, and the record counts them and has the news.
-  claim before commit(_, record, after) {
+  claim before commit(_, _, record, after) {
     any open_log(_, stored) returned _ {
       if record is some(encoded) {
         (any keep(_, _, added) returned extent { identical(added, batch) and extent == after.kept })
@@ -157,22 +161,26 @@ pub fn save(folder: Path, batch: Batch, checkpoint_bytes: Size = 4 << 20) -> Sav
   }
 
   io.make_folders(folder)
-  _turn = turns.wait_to_write(folder)
-  var state = State.new()
-  var log = open_log(folder, edit state)
-  log.set_checkpoint_size(checkpoint_bytes)
-  if batch.size() == 0 {
-    commit(log, none, state)
-    return Saved { updated: 0, withdrawn: 0 }
-  }
+  turn = turns.wait_to_write(folder)
 
-  (best, withdrawn) = sift(batch, state.withdrawals)
-  news = state.latest.news_in(best)
-  updated = state.latest.count_updates(news)
-  state.kept = keep(folder, state, batch)
-  state.latest.merge(news)
-  commit(log, records.encode_upload(news, state.kept), state)
-  Saved { updated, withdrawn }
+  // allow(bypassed-provider): the other file ports are only used through `turn.folder`.
+  with Disk, FileInfo = turn {
+    var state = State.new()
+    var log = open_log(folder, edit state)
+    log.set_checkpoint_size(checkpoint_bytes)
+    if batch.size() == 0 {
+      commit(turn, log, none, state)
+      return Saved { updated: 0, withdrawn: 0 }
+    }
+
+    (best, withdrawn) = sift(batch, state.withdrawals)
+    news = state.latest.news_in(best)
+    updated = state.latest.count_updates(news)
+    state.kept = keep(turn, state, batch)
+    state.latest.merge(news)
+    commit(turn, log, records.encode_upload(news, state.kept), state)
+    Saved { updated, withdrawn }
+  }
 }
 
 // Sets aside the frames that match, and returns how many points changed.
@@ -182,7 +190,7 @@ pub fn withdraw(folder: Path, withdrawal: Withdrawal) -> Size {
   claim before open_log(_, into) { into == State.new() and turns.wait_to_write returned _ }
 
   // A repeat changes nothing. Otherwise the table is made again, from the frames that remain.
-  claim before commit(_, record, after) {
+  claim before commit(_, _, record, after) {
     any open_log(_, stored) returned _ {
       if stored.withdrawals.has(withdrawal) {
         record is none and after == stored
@@ -200,20 +208,24 @@ pub fn withdraw(folder: Path, withdrawal: Withdrawal) -> Size {
 
   claim before apply_kept_frames(from, kept, _, _) { from == folder and keep returned kept }
 
-  _turn = wait_to_change(folder)
-  var state = State.new()
-  log = open_log(folder, edit state)
-  if state.withdrawals.has(withdrawal) {
-    commit(log, none, state)
-    return 0
-  }
+  turn = wait_to_change(folder)
 
-  state.kept = keep(folder, state, Batch.new())
-  state.withdrawals.push(withdrawal)
-  before = replace(edit state.latest, Latest.new())
-  _ = apply_kept_frames(folder, state.kept, state.withdrawals, edit state.latest)
-  commit(log, records.encode_snapshot(state), state)
-  before.count_changes(state.latest)
+  // allow(bypassed-provider): the other file ports are only used through `turn.folder`.
+  with Disk, FileInfo = turn {
+    var state = State.new()
+    log = open_log(folder, edit state)
+    if state.withdrawals.has(withdrawal) {
+      commit(turn, log, none, state)
+      return 0
+    }
+
+    state.kept = keep(turn, state, Batch.new())
+    state.withdrawals.push(withdrawal)
+    before = replace(edit state.latest, Latest.new())
+    _ = apply_kept_frames(folder, state.kept, state.withdrawals, edit state.latest)
+    commit(turn, log, records.encode_snapshot(state), state)
+    before.count_changes(state.latest)
+  }
 }
 
 // Lifts the withdrawal, and returns how many points changed. Returns none if it isn't in force.
@@ -228,7 +240,7 @@ pub fn restore(folder: Path, withdrawal: Withdrawal) -> Size? {
   }
 
   // It lifts just that withdrawal, adds the best readings that remain, and takes no point back.
-  claim before commit(_, record, after) {
+  claim before commit(_, _, record, after) {
     any open_log(_, stored) returned _ {
       if stored.withdrawals.has(withdrawal) {
         record is some(encoded)
@@ -249,25 +261,29 @@ pub fn restore(folder: Path, withdrawal: Withdrawal) -> Size? {
     from == folder and any open_log(_, stored) returned _ { kept == stored.kept }
   }
 
-  _turn = wait_to_change(folder)
-  var state = State.new()
-  log = open_log(folder, edit state)
-  if not state.withdrawals.has(withdrawal) {
-    // A restore that was killed may have lifted it, and a power loss mustn't undo that now.
-    commit(log, none, state)
-    return none
-  }
+  turn = wait_to_change(folder)
 
-  // The frames are applied on top of the stored table, so no point can go back.
-  state.withdrawals.retain(other => other != withdrawal)
-  before = copy state.latest
-  _ = apply_kept_frames(folder, state.kept, state.withdrawals, edit state.latest)
-  commit(log, records.encode_snapshot(state), state)
-  before.count_changes(state.latest)
+  // allow(bypassed-provider): the other file ports are only used through `turn.folder`.
+  with Disk, FileInfo = turn {
+    var state = State.new()
+    log = open_log(folder, edit state)
+    if not state.withdrawals.has(withdrawal) {
+      // A restore that was killed may have lifted it, and a power loss mustn't undo that now.
+      commit(turn, log, none, state)
+      return none
+    }
+
+    // The frames are applied on top of the stored table, so no point can go back.
+    state.withdrawals.retain(other => other != withdrawal)
+    before = copy state.latest
+    _ = apply_kept_frames(folder, state.kept, state.withdrawals, edit state.latest)
+    commit(turn, log, records.encode_snapshot(state), state)
+    before.count_changes(state.latest)
+  }
 }
 
 // Takes an upload's turn, but fails without making anything if there's no store.
-fn wait_to_change(folder: Path) -> io.Lock {
+fn wait_to_change(folder: Path) -> HeldFolder {
   // The turn would make the gate, so without one, look first as a query does.
   if not turns.has_gate(folder) {
     _look = turns.wait_to_read(folder)
@@ -323,7 +339,7 @@ spec fn has_just_the_frames_read(frames: [Frame]) -> Bool {
 
 // Writes the record, if there is one, and then syncs the log and closes it. `state` is what the
 // log holds with that record.
-fn commit(take log: wal.Writer, record: [u8]?, state: State) {
+fn commit(turn: HeldFolder, take log: wal.Writer, record: [u8]?, state: State) {
   // It only succeeds once the record has been written, and the log has then been synced.
   claim if succeeds { wal.wait_synced returned true }
   claim if succeeds and record is not none { wal.write returned _ }
@@ -335,6 +351,9 @@ fn commit(take log: wal.Writer, record: [u8]?, state: State) {
 
   // A checkpoint takes the place of the whole log, so it has the whole state.
   claim before wal.Checkpoint.put(_, snapshot) { records.is_snapshot(snapshot, state) }
+
+  // The change would be safe in the moved store, but missing from the one that's now in use.
+  turn.fail_if_moved()
 
   // A BlockingLog would be shorter, but it's never closed. Closing notes the log's length, without
   // which damage to the last confirmed upload would pass for a torn write, and be dropped.

@@ -143,6 +143,18 @@ test "a store with no gate is read, and the next upload gives it one"
   expect io.exists("store/gate")
 }
 
+test "a store's file may be a link to elsewhere in the store"
+    with Fs, Disk, FileInfo, FileControl = FakeDisk.new() {
+  _ = save("store", batch(5, "volts", "7.9"))
+  moved: Path = if each(false, true) { "store/telemetry.0" } else { "store/telemetry.frames" }
+  io.rename(moved, "store/moved")
+  file_details.make_symlink("moved", moved)
+
+  expect save("store", batch(6, "volts", "8.0")).updated == 1
+  expect withdraw("store", second_six) == 1
+  expect load("store").readings == table_of(5, "volts", "7.9").readings
+}
+
 test "damage to a confirmed upload is reported, even if it was the last"
     with Fs, Disk, FileInfo, FileControl = FakeDisk.new() {
   _ = save("store", batch(5, "volts", "7.9"))

@@ -6,6 +6,7 @@
 // waiting upload then keeps new queries back, and waiting queries keep the next upload back.
 import io
 import tasks
+import ./held_folder { HeldFolder }
 
 // A longer wait at the gate is logged, as `io.lock` does for a wait for the folder.
 const quiet_wait = 10s
@@ -33,10 +34,11 @@ fn wait_for_gate(folder: Path, shared: Bool) -> io.Lock {
 }
 
 // The folder has to exist.
-internal fn wait_to_write(folder: Path) -> io.Lock {
-  io.make_folders(gate(folder), durable: false)
+internal fn wait_to_write(folder: Path) -> HeldFolder {
+  opened = io.Folder.open_to_edit(folder)
+  opened.make_folders("gate", durable: false)
   _place = wait_for_gate(folder, shared: false)
-  io.lock("{folder}/")
+  HeldFolder.new(folder, opened)
 }
 
 internal fn wait_to_read(folder: Path) -> io.Lock {

@@ -1003,6 +1003,40 @@ test "on a full disk an upload isn't confirmed, and queries are still answered" 
   })
 }
 
+fn set_free_bytes(count: Int) {
+  main_host().edit_disk(disk => { disk.free_bytes = count })
+}
+
+fn kept_bytes() -> Size { read_file_bytes("store/telemetry.frames")?.size else 0 }
+
+// Frames that take about 100 KB to keep, though their record is small.
+fn long_pass() -> Text { frame(4, 30, "\"dump\":{"7".repeat(1_000)}").repeat(100) }
+
+test "an upload that doesn't fit gives its room back, so a withdrawal does fit" with scenarios {
+  with_tool(() => {
+    for input in [frame(4, 10, `"volts":7.9`), frame(4, 20, `"volts":0`, "perth")] {
+      _ = send(input)
+    }
+
+    size = kept_bytes()
+    set_free_bytes(50_000)
+    expect send(long_pass()).exit_code == 3
+    expect kept_bytes() == size
+    expect output_of("withdraw --station perth") == "confirmed withdrawal, 1 point changed\n"
+    expect rows() == ["cube volts 7.9 4 10 oslo 2027-01-07T08:00:00.000Z"]
+  })
+}
+
+test "a restore works after a store's first upload is killed as it makes its file of frames"
+    with scenarios {
+  with_tool(() => {
+    _ = send("")
+    _ = output_of("withdraw --station perth")
+    scenarios.remove_file("store/telemetry.frames")
+    expect output_of("restore --station perth") == "confirmed restore, 0 points changed\n"
+  })
+}
+
 // Runs `f` on the simulated machine, as another program would.
 fn on_host(f: fn() fails io.Error) {
   main_host().run_function(() => f() catch e { panic("{e}") })

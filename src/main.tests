@@ -1037,6 +1037,117 @@ test "a restore works after a store's first upload is killed as it makes its fil
   })
 }
 
+// Each has a withdrawal of perth in force, unless it has no log yet or is too old for that.
+type Start = no_store | no_frames | older | ordinary
+
+fn Start.prepare(self) {
+  match self {
+    :no_store => {}
+    :no_frames => {
+      _ = send("")
+      _ = output_of("withdraw --station perth")
+    }
+    :older => for (name, contents) in first_format { write_file("store/{name}", contents) }
+    :ordinary => prepare_changes()
+  }
+
+  // Its record is as long as its frames, so the disk may fill during either.
+  points = List.filled_by(30, n => "\"p{n}\":{"7".repeat(1_000)}")
+  write_file("wide", frame(9, 1, points.join(",")))
+}
+
+// The bytes in the store's files, without the zeros that the log sets aside.
+fn used_bytes() -> Size {
+  ["0", "1", "frames"].sum(
+    suffix => read_file_bytes("store/telemetry.{suffix}")?.trim_chars("\0").size else 0
+  )
+}
+
+fn has_wide_pass() -> Bool { run_command("-s store latest cube p0").exit_code == 0 }
+
+// Checks that a withdrawal or a restore works, and leaves no room taken by an unsaved upload.
+fn expect_room_after(command: Str) {
+  was_in_force = run_command("-s store withdrawals").stdout.contains("perth")
+  expect run_command("-s store {command}").exit_code
+    == if command.starts_with("restore") and not was_in_force { 1 } else { 0 }
+  if not has_wide_pass() { expect kept_bytes() < 1_000 }
+}
+
+const later_commands: List<Text> = [
+  "withdraw --station lima",
+  "withdraw --station perth",
+  "restore --station perth",
+]
+
+test "however little room there is, an upload is confirmed or gives back all that it took"
+    with scenarios {
+  (start, free_bytes) = (each(Start.all), 5_000 * each(1..=14))
+  with_tool(() => {
+    start.prepare()
+    used = used_bytes()
+    set_free_bytes(free_bytes)
+    if run_command("-s store upload wide").exit_code == 0 {
+      expect has_wide_pass()
+    } else {
+      expect not has_wide_pass() and used_bytes() < used + 200
+      for command in later_commands { expect_room_after(command) }
+    }
+
+    set_free_bytes(1_000_000)
+    power_loss()
+    expect_frames_match_table()
+  })
+}
+
+test "whatever fails in an upload, a withdrawal or a restore then works and frees its room"
+    with scenarios {
+  set_time_limit(120s)
+  (start, command) = (each(Start.all), each(later_commands))
+  with_tool(() => {
+    start.prepare()
+    simulate(() => _ = run_command("-s store upload wide"))
+
+    // It was cut off before it had made the store.
+    answer = run_command("-s store latest")
+    if start is :no_store and answer.exit_code == 3 {
+      expect answer.stderr.contains("no upload has made") or answer.stderr.contains("no such file")
+      return
+    }
+
+    // Frames that were left behind may have taken the last of the room.
+    if not has_wide_pass() and kept_bytes() > 20_000 { set_free_bytes(0) }
+    expect_room_after(command)
+
+    set_free_bytes(1_000_000)
+    power_loss()
+    expect_frames_match_table()
+  })
+}
+
+test "whatever fails while an upload's room is freed or reused, no confirmed frame is lost"
+    with scenarios {
+  set_time_limit(120s)
+
+  // The disk fills during the frames, or during their record.
+  free_bytes = each(20_000, 45_000)
+  with_tool(() => {
+    Start.ordinary.prepare()
+    confirmed = rows()
+    set_free_bytes(free_bytes)
+    is_confirmed = simulate(() => {
+      _ = run_command("-s store upload wide")
+      _ = run_command("-s store withdraw --station lima")
+      send(frame(3, 1, `"heater":true`)).exit_code == 0
+    })
+
+    set_free_bytes(1_000_000)
+    power_loss()
+    expect_frames_match_table()
+    expect rows("cube amps mode volts") == confirmed
+    if is_confirmed { expect rows("cube heater").size == 1 }
+  })
+}
+
 // Runs `f` on the simulated machine, as another program would.
 fn on_host(f: fn() fails io.Error) {
   main_host().run_function(() => f() catch e { panic("{e}") })

@@ -27,6 +27,8 @@ None.
 14. `latest` never shows a null, or a row for a cleared point.
 15. An upload, a withdrawal or a restore only changes the store that it locked, even if that's moved
     or a link to it is switched.
+16. Freeing or reusing a failed upload's room never loses a confirmed frame, even if the power fails.
+17. An upload that fails or is killed leaves `withdraw` and `restore` working, if there's a store.
 
 In rules 6, 7 and 9, withdrawals and restores count as uploads, and `withdrawals` as a query.
 
@@ -56,6 +58,13 @@ In rules 6, 7 and 9, withdrawals and restores count as uploads, and `withdrawals
 - A point counts as updated if anything in its row changed, even just the station that's credited.
   One that has no row before or after doesn't count.
 - Every frame is kept, in telemetry.frames, even one with no points. Nothing lists or erases them.
+- An upload that saves nothing gives its frames' room back before it exits. If it's killed, or the
+  disk refuses that too, the next upload, withdrawal or restore does, even one that changes nothing.
+  But a withdrawal or a restore leaves damaged frames as they are (rule 12).
+- A first upload that fails leaves an empty store, or none if it hadn't yet made the log. With none,
+  `withdraw` and `restore` exit 3, as they did before it.
+- After a power loss, or a kill while a record is written, the next change needs room for a copy of
+  the log. If that doesn't fit even in the room that it frees, it fails, and says how much is needed.
 - A withdrawal with an option that's given twice is refused, and so is a restore.
 - Withdrawals are never merged. A restore lifts just one, and its frames stay set aside if another
   matches them.

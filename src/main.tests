@@ -1038,7 +1038,7 @@ test "a restore works after a store's first upload is killed as it makes its fil
 }
 
 // Each has a withdrawal of perth in force, unless it has no log yet or is too old for that.
-type Start = no_store | no_frames | older | ordinary
+type Start = no_store | no_frames | older | ordinary | long_log
 
 fn Start.prepare(self) {
   match self {
@@ -1049,6 +1049,12 @@ fn Start.prepare(self) {
     }
     :older => for (name, contents) in first_format { write_file("store/{name}", contents) }
     :ordinary => prepare_changes()
+    :long_log => {
+      prepare_changes()
+      for seconds, value in ["7".repeat(100_000), "7"] {
+        _ = output_of("upload", frame(1, seconds, "\"dump\":{value}"))
+      }
+    }
   }
 
   // Its record is as long as its frames, so the disk may fill during either.
@@ -1065,12 +1071,16 @@ fn used_bytes() -> Size {
 
 fn has_wide_pass() -> Bool { run_command("-s store latest cube p0").exit_code == 0 }
 
+fn has_wide_frame() -> Bool {
+  read_file_bytes("store/telemetry.frames") is some(kept) and kept.contains("p0")
+}
+
 // Checks that a withdrawal or a restore works, and leaves no room taken by an unsaved upload.
 fn expect_room_after(command: Str) {
   was_in_force = run_command("-s store withdrawals").stdout.contains("perth")
   expect run_command("-s store {command}").exit_code
     == if command.starts_with("restore") and not was_in_force { 1 } else { 0 }
-  if not has_wide_pass() { expect kept_bytes() < 1_000 }
+  if not has_wide_pass() { expect not has_wide_frame() }
 }
 
 const later_commands: List<Text> = [
@@ -1102,9 +1112,13 @@ test "however little room there is, an upload is confirmed or gives back all tha
 test "whatever fails in an upload, a withdrawal or a restore then works and frees its room"
     with scenarios {
   set_time_limit(120s)
-  (start, command) = (each(Start.all), each(later_commands))
+
+  // After a crash the log needs room for a copy of itself, so these have short ones.
+  start = each(Start.no_store, :no_frames, :older, :ordinary)
+  command = each(later_commands)
   with_tool(() => {
     start.prepare()
+    size = kept_bytes()
     simulate(() => _ = run_command("-s store upload wide"))
 
     // It was cut off before it had made the store.
@@ -1115,7 +1129,7 @@ test "whatever fails in an upload, a withdrawal or a restore then works and free
     }
 
     // Frames that were left behind may have taken the last of the room.
-    if not has_wide_pass() and kept_bytes() > 20_000 { set_free_bytes(0) }
+    if not has_wide_pass() and kept_bytes() > size + 20_000 { set_free_bytes(0) }
     expect_room_after(command)
 
     set_free_bytes(1_000_000)

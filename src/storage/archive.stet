@@ -18,6 +18,8 @@ fn path(folder: Path) -> Path { "{folder}/{file_name}" }
 
 internal fn size_on_disk(folder: Path) -> Size { io.stat(path(folder))?.size else 0 }
 
+internal fn has_leftovers(folder: Path, kept: Extent) -> Bool { size_on_disk(folder) > kept.size }
+
 fn damage() -> error.Error {
   error.failed(
     "the kept frames are damaged: telemetry.frames is missing, cut short or changed",
@@ -64,28 +66,50 @@ internal fn append(folder: Path, kept: Extent, batch: Batch) -> Extent {
   extent
 }
 
+// Gives back the room of whatever follows the frames that are `kept`.
+internal fn cut(folder: Path, kept: Extent) {
+  claim before io.File.resize(_, size) { size == kept.size }
+
+  if not has_leftovers(folder, kept) { return }
+  file = io.open_to_write(path(folder), create: false)
+  file.resize(kept.size)
+  file.sync()
+}
+
 // Reads the kept frames one at a time, so memory doesn't grow with their number.
-internal type Reader { input: io.Reader }
+internal type Reader { input: io.Reader? }
 
 // This reads the whole file once to check it, so no damaged size or frame is ever used.
 internal fn open(folder: Path, kept: Extent) -> Reader {
+  // With no frames kept, a command that was cut off in `create` may have left no file.
+  if kept.size == 0 { return Reader { input: none } }
+
   fail_if_short(folder, kept)
   file = io.open(path(folder))
+  if not has_checksum(file, kept) { fail damage() }
+  Reader { input: file.into_reader(max_bytes: kept.size) }
+}
+
+internal fn is_intact(folder: Path, kept: Extent) -> Bool {
+  has_checksum(io.open(path(folder)), kept)
+}
+
+fn has_checksum(file: io.File, kept: Extent) -> Bool {
   var checksum = u32(0)
   file.read_with(max_bytes: kept.size, chunk => checksum = crc.crc32c(checksum, chunk))
-  if checksum != kept.checksum { fail damage() }
-  Reader { input: file.into_reader(max_bytes: kept.size) }
+  checksum == kept.checksum
 }
 
 // Returns none after the last frame.
 internal fn Reader.next_frame(edit self) -> Frame? {
-  if @input.fill(8) == 0 { return none }
-  header = @input.buffered().le64(0) else fail damage()
+  edit input = @input else return none
+  if input.fill(8) == 0 { return none }
+  header = input.buffered().le64(0) else fail damage()
   size = Size.of(header) else fail damage()
-  @input.skip(8)
+  input.skip(8)
 
-  if @input.fill(size) < size { fail damage() }
-  frame = batches.decode(@input.buffered()[..size]) else fail damage()
-  @input.skip(size)
+  if input.fill(size) < size { fail damage() }
+  frame = batches.decode(input.buffered()[..size]) else fail damage()
+  input.skip(size)
   frame
 }

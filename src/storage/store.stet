@@ -72,7 +72,42 @@ fn sync_log(folder: Path) {
   for number in 0..=1 { io.sync(log_file(folder, number)) }
 }
 
-// Adds the batch to the kept frames, and returns their extent for the log to record.
+spec fn is_log_synced(folder: Path) -> Bool {
+  every number in 0..=1 {
+    any io.sync(path) returned _ { path == log_file(folder, number) }
+  }
+}
+
+// Frees the room of the frames that a failed upload left after those that the log counts.
+fn cut_leftovers(folder: Path, counted: Extent) {
+  // A power loss mustn't bring back a record that counts them.
+  claim before archive.cut(from, kept) {
+    from == folder and kept == counted and is_log_synced(folder)
+  }
+
+  sync_log(folder)
+  archive.cut(folder, counted)
+}
+
+// Frees any room that an earlier command left taken, and returns the log to go on with. A command
+// that damaged frames would refuse has to change nothing, so it passes `spares_damage`.
+fn make_room(
+  folder: Path,
+  take log: wal.Writer,
+  counted: Extent,
+  spares_damage: Bool,
+) -> wal.Writer {
+  if not archive.has_leftovers(folder, counted) { return log }
+  if spares_damage and not archive.is_intact(folder, counted) { return log }
+
+  // After a crash the log copies itself as it's opened, and takes no record if that found no room.
+  _ = take log
+  cut_leftovers(folder, counted)
+  wal.open_existing(folder, log_name, _ => true)
+}
+
+// Adds the batch to the kept frames, and returns their extent for the log to record. Call
+// `make_room` first.
 fn keep(turn: HeldFolder, state: State, batch: Batch) -> Extent {
   claim if succeeds {
     last archive.append(into, _, added) returned extent
@@ -84,19 +119,21 @@ fn keep(turn: HeldFolder, state: State, batch: Batch) -> Extent {
   // The file is only begun again if the log counts nothing in it.
   claim before archive.create(_, _) { state.kept.size == 0 }
 
-  // The frames of a failed upload are about to be written over, so a power loss mustn't bring back
-  // a record that counts them.
   folder = turn.path
-  var kept = state.kept
-  if archive.size_on_disk(folder) > kept.size { sync_log(folder) }
+  {
+    // If there are readings but no frames, an older version made the store.
+    var kept = state.kept
+    if kept.size == 0 {
+      archive.create(turn.folder, like: "{log_name}.0")
+      kept = archive.append(folder, kept, Batch.of_readings(state.latest))
+    }
 
-  // If there are readings but no frames, an older version made the store.
-  if kept.size == 0 {
-    archive.create(turn.folder, like: "{log_name}.0")
-    kept = archive.append(folder, kept, Batch.of_readings(state.latest))
+    archive.append(folder, kept, batch)
+  } catch e {
+    // No record has counted these frames, so they can go even if the log can't be synced.
+    archive.cut(folder, state.kept) catch _ {}
+    fail e
   }
-
-  archive.append(folder, kept, batch)
 }
 
 // Returns each point's best reading in the frames that aren't set aside, and how many are.
@@ -136,6 +173,13 @@ pub fn save(folder: Path, batch: Batch, checkpoint_bytes: Size = 4 << 20) -> Sav
   claim open_log.calls.size <= 1
   claim before open_log(_, into) { into == State.new() and turns.wait_to_write returned _ }
 
+  // It only cuts off frames that the log doesn't count, and does that before it adds any.
+  claim before make_room(_, _, counted, _) {
+    any open_log(_, stored) returned _ { counted == stored.kept }
+  }
+
+  claim before keep(_, _, _) { make_room returned _ }
+
   // It adds the best readings that aren't set aside, and takes no point back.
   claim before commit(_, _, _, after) {
     any open_log(_, stored) returned _ {
@@ -167,6 +211,7 @@ pub fn save(folder: Path, batch: Batch, checkpoint_bytes: Size = 4 << 20) -> Sav
   with Disk, FileInfo = turn {
     var state = State.new()
     var log = open_log(folder, edit state)
+    log = make_room(folder, log, state.kept, spares_damage: false)
     log.set_checkpoint_size(checkpoint_bytes)
     if batch.size() == 0 {
       commit(turn, log, none, state)
@@ -189,6 +234,10 @@ pub fn withdraw(folder: Path, withdrawal: Withdrawal) -> Size {
   claim commit.calls.size <= 1 and wal.write.calls.size <= 1 and open_log.calls.size <= 1
   claim before open_log(_, into) { into == State.new() and turns.wait_to_write returned _ }
 
+  claim before make_room(_, _, counted, _) {
+    any open_log(_, stored) returned _ { counted == stored.kept }
+  }
+
   // A repeat changes nothing. Otherwise the table is made again, from the frames that remain.
   claim before commit(_, _, record, after) {
     any open_log(_, stored) returned _ {
@@ -198,28 +247,34 @@ pub fn withdraw(folder: Path, withdrawal: Withdrawal) -> Size {
         record is some(encoded)
           and records.is_snapshot(encoded, after)
           and after.withdrawals == stored.withdrawals + [withdrawal]
-          and (last keep returned extent and extent == after.kept)
-          and any apply_kept_frames(_, _, _, _) returned frames {
-            is_best_of(after.latest, Latest.new(), frames, after.withdrawals)
+          and (if stored.kept.size == 0 {
+            last keep returned extent and extent == after.kept
+          } else {
+            after.kept == stored.kept
+          })
+          and any apply_kept_frames(from, kept, _, _) returned frames {
+            from == folder
+              and kept == after.kept
+              and is_best_of(after.latest, Latest.new(), frames, after.withdrawals)
           }
       }
     }
   }
-
-  claim before apply_kept_frames(from, kept, _, _) { from == folder and keep returned kept }
 
   turn = wait_to_change(folder)
 
   // allow(bypassed-provider): the other file ports are only used through `turn.folder`.
   with Disk, FileInfo = turn {
     var state = State.new()
-    log = open_log(folder, edit state)
+    var log = open_log(folder, edit state)
+    log = make_room(folder, log, state.kept, spares_damage: true)
     if state.withdrawals.has(withdrawal) {
       commit(turn, log, none, state)
       return 0
     }
 
-    state.kept = keep(turn, state, Batch.new())
+    // An older store's values have to become frames first.
+    if state.kept.size == 0 { state.kept = keep(turn, state, Batch.new()) }
     state.withdrawals.push(withdrawal)
     before = replace(edit state.latest, Latest.new())
     _ = apply_kept_frames(folder, state.kept, state.withdrawals, edit state.latest)
@@ -237,6 +292,10 @@ pub fn restore(folder: Path, withdrawal: Withdrawal) -> Size? {
     any open_log(_, stored) returned _ {
       (result is none) == not stored.withdrawals.has(withdrawal)
     }
+  }
+
+  claim before make_room(_, _, counted, _) {
+    any open_log(_, stored) returned _ { counted == stored.kept }
   }
 
   // It lifts just that withdrawal, adds the best readings that remain, and takes no point back.
@@ -266,7 +325,8 @@ pub fn restore(folder: Path, withdrawal: Withdrawal) -> Size? {
   // allow(bypassed-provider): the other file ports are only used through `turn.folder`.
   with Disk, FileInfo = turn {
     var state = State.new()
-    log = open_log(folder, edit state)
+    var log = open_log(folder, edit state)
+    log = make_room(folder, log, state.kept, spares_damage: true)
     if not state.withdrawals.has(withdrawal) {
       // A restore that was killed may have lifted it, and a power loss mustn't undo that now.
       commit(turn, log, none, state)
@@ -352,15 +412,23 @@ fn commit(turn: HeldFolder, take log: wal.Writer, record: [u8]?, state: State) {
   // A checkpoint takes the place of the whole log, so it has the whole state.
   claim before wal.Checkpoint.put(_, snapshot) { records.is_snapshot(snapshot, state) }
 
-  // The change would be safe in the moved store, but missing from the one that's now in use.
-  turn.fail_if_moved()
+  {
+    // The change would be safe in the moved store, but missing from the one that's now in use.
+    turn.fail_if_moved()
 
-  // A BlockingLog would be shorter, but it's never closed. Closing notes the log's length, without
-  // which damage to the last confirmed upload would pass for a torn write, and be dropped.
-  with wal.Wal = edit log {
-    if record is some(encoded) { _ = wal.write(encoded) }
-    (is_durable, _) = tasks.race(() => sync_and_checkpoint(), () => run_writer(state))
-    if not is_durable { fail error.other("the disk didn't confirm the write") }
+    // A BlockingLog would be shorter, but it's never closed. Closing notes the log's length,
+    // without which damage to the last confirmed upload would pass for a torn write, and be
+    // dropped.
+    with wal.Wal = edit log {
+      if record is some(encoded) { _ = wal.write(encoded) }
+      (is_durable, _) = tasks.race(() => sync_and_checkpoint(), () => run_writer(state))
+      if not is_durable { fail error.other("the disk didn't confirm the write") }
+    }
+  } catch e {
+    // The record may have reached the log all the same, so only the log can say what counts now.
+    // If this fails too, the next change frees the room.
+    cut_leftovers(turn.path, replay_log(turn.path).kept) catch _ {}
+    fail e
   }
 }
 
@@ -400,11 +468,7 @@ pub fn load_withdrawals(folder: Path) -> List<Withdrawal> { read_state(folder).w
 // This only needs permission to read.
 fn read_state(folder: Path) -> State {
   // Either file may be the one in use, so both are synced before anything is read.
-  claim before wal.read(_, _, _) {
-    every number in 0..=1 {
-      any io.sync(path) returned _ { path == log_file(folder, number) }
-    }
-  }
+  claim before wal.read(_, _, _) { is_log_synced(folder) }
 
   // A store with no log is never shown as an empty table.
   claim if succeeds { is_log_begun(folder) returned true }
@@ -415,7 +479,10 @@ fn read_state(folder: Path) -> State {
   // An upload that was killed may have left a record that isn't on the disk yet. Without this, an
   // operator could be shown a value, and then an older one after a power loss.
   sync_log(folder)
+  replay_log(folder)
+}
 
+fn replay_log(folder: Path) -> State {
   var state = State.new()
   wal.read(folder, log_name, record => records.replay(edit state, record))
   state

@@ -408,6 +408,19 @@ test "a withdrawal or a restore that needs lost or damaged frames changes no fil
   expect withdraw("store", in_force) == 0 and restore("store", second_six) is none
 }
 
+test "nor does it cut off the end of frames that damage has made longer"
+    with Fs, Disk, FileInfo, FileControl = FakeDisk.new() {
+  _ = save("store", batch(5, "volts", "7.9"))
+  in_force = Withdrawal { satellite: "cube" }
+  _ = withdraw("store", in_force)
+  Fs.write_file("store/telemetry.frames", concat(["?", io.read("store/telemetry.frames")]))
+
+  files = copy Fs.files
+  expect withdraw("store", second_six) fails error.Error { cause: :damaged, .. }
+  expect restore("store", in_force) fails error.Error { cause: :damaged, .. }
+  expect Fs.files == files
+}
+
 test "a withdrawal or a restore makes nothing where there's no store"
     with Fs, Disk, FileInfo, FileControl = FakeDisk.new() {
   expect withdraw("store", second_six) fails _

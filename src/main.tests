@@ -124,6 +124,41 @@ test "a name of over 200 bytes is refused without being repeated, and saves noth
   })
 }
 
+test "a name with a NUL is refused, and saves nothing" with scenarios {
+  (bad, subject) = each(
+    (frame(4, 40, `"volts":7.5`, station: `perth\u0000`), "station"),
+    (frame(4, 40, `"volts":7.5`, station: "perth" + `\u0000`.repeat(251)), "station"),
+    (frame(4, 40, `"volts":7.5`, satellite: `\u0000cube`), "satellite"),
+    (frame(4, 40, `"vo\u0000lts":1`), "a point's name"),
+    (frame(4, 40, `"\u0000":null`), "a point's name"),
+  )
+  with_tool(() => {
+    _ = send(frame(4, 10, `"note":"ok\u0000"`, `oslo\t`))
+    write_file("pass", frame(4, 40, `"volts":7.5`) + bad)
+    expect run_command("-s store upload pass") == CommandResult {
+      exit_code: 1,
+      stderr: "beacon: pass: line 2: {subject} can't have a NUL in it\n",
+    }
+
+    expect rows() == [`cube note "ok\u0000" 4 10 "oslo\t" 2027-01-07T08:00:00.000Z`]
+  })
+}
+
+test "names with a NUL that a store already has are still shown, and outlast a withdrawal"
+    with scenarios {
+  time = OnboardTime { reboots: 1, seconds: 2 }
+  values = Map.of_pairs([(Name("v\0"), some(Text("7")))])
+  var earlier = Batch.new()
+  earlier.add(Frame { satellite: "c\0", time, station: "p\0", heard_at: Moment.epoch(), values })
+  with_tool(() => {
+    _ = main_host().run_function(() => store.save("store", earlier) catch e { panic("{e}") })
+    for command in ["upload", "withdraw --station p", "restore --station p"] {
+      _ = output_of(command, frame(1, 1, ""))
+      expect rows() == [`"c\u0000" "v\u0000" 7 1 2 "p\u0000" 1970-01-01T00:00:00.000Z`]
+    }
+  })
+}
+
 test "a name may have 200 bytes once its escapes are read, and a value more" with scenarios {
   (satellite, station, value) = ("s".repeat(200), "x".repeat(200), "\"{"v".repeat(300)}\"")
   with_tool(() => {
@@ -471,7 +506,7 @@ test "on a missing store, the commands for withdrawals make nothing" with scenar
 }
 
 test "a withdrawal matches a name of any characters, up to 200 bytes" with scenarios {
-  name = each("-", "-x", "é".repeat(100), "\u{10feff}")
+  name = each("-", "-x", "é".repeat(100), "\u{10feff}", "\u{10fe80}".repeat(50))
   with_tool(() => {
     _ = send(frame(1, 1, `"volts":7.9`, name, satellite: name))
     argument = system.decode_file_name(name)

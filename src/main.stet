@@ -54,8 +54,8 @@ spec fn gains_only_from_frames(before: [Frame], after: [Frame]) -> Bool {
   }
 }
 
-spec fn all_have_short_names(uploaded: [Frame]) -> Bool {
-  every frame in uploaded { frame.has_short_names() }
+spec fn all_have_typable_names(uploaded: [Frame]) -> Bool {
+  every frame in uploaded { frame.has_typable_names() }
 }
 
 // Adds each frame in a file, or else in standard input, to `batch`.
@@ -80,7 +80,7 @@ fn read_frames(path: Path?, edit batch: Batch) {
   }
 
   claim gains_only_from_frames(old batch.frames, batch.frames)
-  claim if all_have_short_names(old batch.frames) { all_have_short_names(batch.frames) }
+  claim if all_have_typable_names(old batch.frames) { all_have_typable_names(batch.frames) }
 
   var reader = io.reader_or_stdin(path), line_number = 0
   while reader.read_line() is some(line) {
@@ -124,8 +124,9 @@ fn upload(folder: Path, files: [cli.FileOrDash]) -> Text {
     leaves_no_line_out(saved) and gains_only_from_frames([], saved.frames)
   }
 
-  // It never adds a name of over 200 bytes, since each name is stored with every one of its points.
-  claim before store.save(_, saved, _) { all_have_short_names(saved.frames) }
+  // It never adds a name with a NUL, which no withdrawal could give. Nor one of over 200 bytes,
+  // since each name is stored with every one of its points.
+  claim before store.save(_, saved, _) { all_have_typable_names(saved.frames) }
 
   var batch = Batch.new()
   {

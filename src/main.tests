@@ -1,5 +1,7 @@
 // These tests run the real main on a simulated machine.
 import file_details
+import json
+import shlex
 import sim
 import ordering/readings { Name, OnboardTime }
 import server/scenarios {
@@ -512,6 +514,51 @@ test "a withdrawal matches a name of any characters, up to 200 bytes" with scena
     argument = system.decode_file_name(name)
     expect output_of("withdraw --satellite={argument} --station={argument}")
       == "confirmed withdrawal, 1 point changed\n"
+  })
+}
+
+// What a command line might drop, split at, or take for something else.
+table Awkward | text: Str {
+  nul         | "\0"
+  dash        | "-"
+  equals      | "="
+  at_sign     | "@"
+  space       | " "
+  newline     | "\n"
+  quote       | `"`
+  backslash   | `\`
+  help        | "--help"
+  escape      | "\u{10fe80}"
+  escapes     | "\u{10fe80}\u{10feff}\u{10fe80}\u{10feff}\u{10fe80}\u{10feff}\u{10fe80}"
+}
+
+type Piece = awkward(Awkward) | other(Char)
+
+test "any name that can be typed is accepted, queried and withdrawn, and any other is refused" (
+  pieces: List<Piece>,
+) with scenarios {
+  name = pieces
+    .map(piece => match piece {
+      :awkward(awkward) => Text(awkward.text)
+      :other(char) => "{char}"
+    })
+    .join("")
+  quoted = json.quote(name)
+  escaped = quoted[1..quoted.size - 1]
+  typed = shlex.join([system.decode_file_name(name)])
+  with_tool(() => {
+    _ = send("")
+    upload = send(frame(1, 1, "{quoted}:7", escaped, satellite: escaped))
+    if name.is_empty() or name.size > 200 or name.contains("\0") {
+      expect upload.exit_code == 1 and rows().is_empty()
+      return
+    }
+
+    expect upload.exit_code == 0 and rows("-- {typed} {typed}").size == 1
+    for option in ["--satellite={typed}", "--station={typed}"] {
+      expect output_of("withdraw {option}") == "confirmed withdrawal, 1 point changed\n"
+      expect output_of("restore {option}") == "confirmed restore, 1 point changed\n"
+    }
   })
 }
 

@@ -14,11 +14,14 @@ pub data Frame {
   values: Map<Name, Text?>,  // A value of none clears its point.
 }
 
-// Every new frame has to, but those that are made from an older store's values may not.
-pub spec fn Frame.has_short_names(self) -> Bool {
-  @satellite.size <= 200
-    and @station.size <= 200
-    and every point, _ in @values { point.size <= 200 }
+// Whether an operator can give this name to a command. An argument can't hold a NUL.
+spec fn can_be_typed(name: Name) -> Bool { name.size <= 200 and not name.bytes.has(0) }
+
+// Every new frame has to, but those that an older version saved may not.
+pub spec fn Frame.has_typable_names(self) -> Bool {
+  can_be_typed(@satellite)
+    and can_be_typed(@station)
+    and every point, _ in @values { can_be_typed(point) }
 }
 
 // What this frame says about a point, if it carries that point.

@@ -16,7 +16,8 @@ None.
    that was cut off before it was confirmed is there in full or not at all.
 6. A stream of queries can't keep an upload waiting, nor a stream of uploads a query.
 7. A query of a healthy store never fails because an upload is running.
-8. No upload adds a name of over 200 bytes, and that limit refuses no frame that keeps to it.
+8. No upload adds a name that has a NUL or over 200 bytes, and those limits refuse no frame that
+   keeps to them. Every name that's accepted can be given to `withdraw` and `latest`.
 9. A log that lacks uploads which its telemetry.end records is refused, however short its files are.
 10. `latest` shows exactly what it would if only the frames that no withdrawal in force matches had
     been uploaded, whatever order the uploads and withdrawals came in.
@@ -45,10 +46,11 @@ In rules 6, 7 and 9, withdrawals and restores count as uploads, and `withdrawals
 - `heard_at` is RFC 3339 with a time zone. It's kept to the microsecond, and shown in UTC.
 - Names can't be empty, and are compared exactly, so `Cube` and `cube` are two satellites. A name
   with half of a surrogate pair, such as `"\ud800"`, is refused.
-- The refusal of a name of over 200 bytes gives its kind and the limit, and doesn't repeat the name.
-- A store that already has longer names still opens, answers queries for them, and keeps them. No
-  frame can carry such a satellite or point, so those values are never updated. Nor can a
-  withdrawal give such a name, so it has to match those values by their other fields.
+- The refusal of a name with a NUL or of over 200 bytes gives its kind and the rule, and doesn't
+  repeat the name. If it breaks both, the NUL is reported.
+- A store that already has such names still opens, shows them, and keeps them. No frame can carry
+  such a satellite or point, so those values are never updated. Nor can a withdrawal give such a
+  name, so it has to match those values by their other fields. A query can give a long one.
 - A value is kept as it was written, so `7.9` and `7.90` differ. A point's kind of value may change.
 - A value of NaN or Infinity, or a point that's named twice in a frame, is refused.
 - A null for a point that has no value isn't counted, but it still keeps older values from showing,

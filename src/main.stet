@@ -4,7 +4,7 @@ import io
 import system
 import decoding/frames
 import ordering/latest { Frame, PointId }
-import ordering/readings { ShortName }
+import ordering/readings { Name }
 import ordering/withdrawals { Withdrawal }
 import storage/batches { Batch }
 import storage/store
@@ -149,19 +149,32 @@ fn upload(folder: Path, files: [cli.FileOrDash]) -> Text {
 }
 
 // In an argument, bytes that aren't UTF-8 are escaped, and so are the escapes themselves.
-fn unescape(argument: ShortName?) -> ShortName? {
-  typed = system.raw_name_bytes(try argument)
-  name = typed.utf8() else fail Failure { problem: :invalid_name, message: "a name must be UTF-8" }
-  ShortName(name)
+fn unescape(argument: Str) -> Text? { system.raw_name_bytes(argument).into_text() }
+
+// The limit is tested here, since a name's escapes are longer than the name.
+fn option_name(option: Str, argument: Name?) -> Name? {
+  name = unescape(try argument)
+    else fail Failure { problem: :invalid_name, message: "a name must be UTF-8" }
+  if name.size > 200 {
+    fail Failure {
+      problem: :invalid_name,
+      message: "{option}: can't be longer than 200 bytes (see --help)",
+    }
+  }
+
+  Name(name)
 }
 
 fn as_typed(options: Withdrawal) -> Withdrawal {
   Withdrawal {
     ..options,
-    satellite: unescape(options.satellite),
-    station: unescape(options.station),
+    satellite: option_name("--satellite", options.satellite),
+    station: option_name("--station", options.station),
   }
 }
+
+// One that isn't UTF-8 is left as it is, to be reported as unknown.
+fn query_name(argument: Str) -> Text { unescape(argument) else Text(argument) }
 
 fn withdraw(folder: Path, withdrawal: Withdrawal) -> Text {
   claim if succeeds {
@@ -234,7 +247,8 @@ fn run(options: Options) {
   folder = options.store.path()
   output = match options.command {
     :upload(files) => upload(folder, files)
-    :latest(satellite, points) => query(folder, satellite, points)
+    :latest(satellite, points) =>
+      query(folder, satellite.map(name => query_name(name)), points.map(name => query_name(name)))
     :withdraw(selection) => withdraw(folder, as_typed(selection))
     :restore(selection) => restore(folder, as_typed(selection))
     :withdrawals => list_withdrawals(folder)

@@ -3,18 +3,18 @@ pub module
 
 import json { Json }
 import ordering/latest { Frame }
-import ordering/readings { Count, Name, OnboardTime, ShortName }
+import ordering/readings { Count, Name, OnboardTime, NewName }
 
 pub data InvalidFrame { message: Text }
 
 // Other fields are skipped, since stations add their own, such as the signal's strength.
 data Line {
-  satellite: ShortName,
+  satellite: NewName,
   reboots: Count,
   seconds: Count,
-  station: ShortName,
+  station: NewName,
   heard_at: Moment,
-  points: Map<ShortName, Value>?,
+  points: Map<NewName, Value>?,
 }
 
 Line is Json

@@ -48,11 +48,11 @@ fn Scalar.written(self) -> Text {
 type Micros = Int where 0 <= it < 253_402_300_800_000_000
 
 test "any frame is read as it was written" (
-  satellite: ShortName,
-  station: ShortName,
+  satellite: NewName,
+  station: NewName,
   time: OnboardTime,
   micros: Micros,
-  points: Map<ShortName, Scalar>,
+  points: Map<NewName, Scalar>,
 ) {
   heard_at = Moment.checked_from_micros(micros) else panic("it's in range")
   values = Map.of_pairs(

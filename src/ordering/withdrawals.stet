@@ -2,14 +2,14 @@
 pub module
 
 import ./latest { Frame, Latest, PointId, covers, winner }
-import ./readings { Count, ShortName }
+import ./readings { Count, Name }
 
 // It matches each frame that fits all of the fields that are given.
 pub data Withdrawal {
-  satellite: ShortName? = none,
+  satellite: Name? = none,
   reboots: Count? = none,
   seconds: Count? = none,
-  station: ShortName? = none,
+  station: Name? = none,
   from: Moment? = none,
   until: Moment? = none,
 }

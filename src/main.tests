@@ -484,6 +484,40 @@ test "nulls clear points, are withdrawn and restored, and give way to values" wi
   })
 }
 
+test "a query names the null that cleared a point, so that it can be withdrawn" with scenarios {
+  pass = """
+    \{"satellite":"cube","reboots":4,"seconds":10,"station":"oslo","heard_at":"2027-01-07T08:00:00Z","points":\{"volts":7.9,"heater":true,"note":"ok\\u0000"}}
+    \{"satellite":"cube","reboots":68,"seconds":20,"station":"quito","heard_at":"2027-01-07T08:00:12Z","points":\{"heater":null}}
+    \{"satellite":"cube","reboots":68,"seconds":20,"station":"perth","heard_at":"2027-01-07T08:00:10Z","points":\{"heater":null}}
+    \{"satellite":"cube","reboots":4,"seconds":30,"station":"oslo","heard_at":"2027-01-07T08:00:20Z","points":\{"heater":false}}
+    \{"satellite":"arc","reboots":1,"seconds":9,"station":"oslo\\t","heard_at":"2027-01-07T08:00:05Z","points":\{"temp":null}}
+    """
+  with_tool(() => {
+    expect send(pass).stdout == "confirmed 5 frames, 2 points updated\n"
+    expect run_command("-s store latest cube volts heater amps") == CommandResult {
+      exit_code: 1,
+      stderr: "beacon: no value is known for heater of cube: cleared at reboots 68, seconds 20, heard by perth at 2027-01-07T08:00:10.000Z\n",
+    }
+
+    expect run_command("-s store latest arc temp") == CommandResult {
+      exit_code: 1,
+      stderr: "beacon: no value is known for temp of arc: cleared at reboots 1, seconds 9, heard by \"oslo\\t\" at 2027-01-07T08:00:05.000Z\n",
+    }
+
+    expect output_of("withdraw --satellite cube --reboots 68 --seconds 20")
+      == "confirmed withdrawal, 1 point changed\n"
+
+    shown = """
+      SATELLITE  POINT   VALUE       REBOOTS  SECONDS  STATION  HEARD AT
+      cube       heater  false       4        30       oslo     2027-01-07T08:00:20.000Z
+      cube       note    "ok\\u0000"  4        10       oslo     2027-01-07T08:00:00.000Z
+      cube       volts   7.9         4        10       oslo     2027-01-07T08:00:00.000Z
+
+      """
+    expect output_of("latest") == shown
+  })
+}
+
 test "a null hides older values in any order, and a late null hides no newer one" with scenarios {
   older = frame(3, 9_000, `"temp":21.5,"volts":null`)
   newer = frame(4, 10, `"temp":null,"volts":7.9`)

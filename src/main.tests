@@ -652,28 +652,58 @@ fn Heard.line(self) -> Text {
   frame(@reboots, @seconds, points.join(","), "s{@station}", @hour, "{@satellite}")
 }
 
-// Works out a query's rows from the spec and NOTES.md, by sorting all that was ever heard.
+// Finds a point's latest frame from the spec and NOTES.md, by sorting all that was ever heard.
+fn model_best(history: [Heard], satellite: Bool, point: Str) -> (Heard, Sent)? {
+  var candidates = List<(Heard, Sent)>()
+  for heard in history.filter(heard => heard.satellite == satellite) {
+    if point == "amps" and heard.amps is some(sent) { candidates.push((heard, sent)) }
+    if point == "volts" and heard.volts is some(sent) { candidates.push((heard, sent)) }
+  }
+
+  candidates.min_by(
+    ((heard, sent)) => (
+      -heard.reboots,
+      -heard.seconds,
+      sent is :null,
+      sent.json,
+      heard.hour,
+      heard.station,
+    )
+  )
+}
+
+fn Heard.time(self) -> Text { "2027-01-07T0{@hour}:00:00.000Z" }
+
 fn model_rows(history: [Heard]) -> List<Text> {
   var expected = List<Text>()
   for satellite in [false, true] {
     for point in ["amps", "volts"] {
-      var candidates = List<(Int, Int, Bool, Text, Int, Int)>()
-      for heard in history.filter(heard => heard.satellite == satellite) {
-        sent = (if point == "amps" { heard.amps } else { heard.volts }) else continue
-        candidates.push(
-          (-heard.reboots, -heard.seconds, sent is :null, sent.json, heard.hour, heard.station)
-        )
-      }
-
-      (reboots, seconds, is_cleared, value, hour, station) = candidates.min() else continue
-      if is_cleared { continue }
+      (heard, sent) = model_best(history, satellite, point) else continue
+      if sent is :null { continue }
       expected.push(
-        "{satellite} {point} {value} {-reboots} {-seconds} s{station} 2027-01-07T0{hour}:00:00.000Z"
+        "{satellite} {point} {sent.json} {heard.reboots} {heard.seconds} s{heard.station} {heard.time()}"
       )
     }
   }
 
   expected
+}
+
+// Says what a query finds no value for, if anything.
+fn model_refusal(history: [Heard], satellite: Bool, points: [Str]) -> Text? {
+  is_known = model_rows(history).any(row => row.starts_with("{satellite}"))
+  for point in points {
+    match model_best(history, satellite, point) {
+      some((heard, :null)) => {
+        frame_named = "reboots {heard.reboots}, seconds {heard.seconds}, heard by s{heard.station}"
+        return "{point} of {satellite}: cleared at {frame_named} at {heard.time()}"
+      }
+      some(_) => {}
+      none => return if is_known { "{point} of {satellite}" } else { "{satellite}" }
+    }
+  }
+
+  if is_known { none } else { "{satellite}" }
 }
 
 type Uploads = List<List<Heard>> where it.size <= 6
@@ -695,20 +725,26 @@ test "any uploads match a model, and so do their frames reversed or sent again" 
   })
 }
 
-test "any named query is answered, or says just which name has no value" (history: List<Heard>)
-    with scenarios {
+test "any named query is answered, or says just which name has no value, and which null cleared it" (
+  history: List<Heard>,
+  withdrawn: Selection?,
+) with scenarios {
+  in_force = [withdrawn].filter_map(drawn => drawn?.allowed())
+  left = remaining(history, in_force)
   with_tool(() => {
     _ = send(history.map(heard => heard.line()).join(""))
-    for satellite in ["false", "true"] {
-      known = model_rows(history).filter(row => row.starts_with(satellite))
-      for point in ["", "amps", "volts"] {
-        expected = known.filter(row => row.starts_with("{satellite} {point}"))
-        if expected.is_empty() {
-          subject = if known.is_empty() { Text(satellite) } else { "{point} of {satellite}" }
-          expect run_command("-s store latest {satellite} {point}")
+    for selection in in_force { _ = output_of("withdraw {selection.options()}") }
+    for satellite in [false, true] {
+      for named in ["", "amps", "volts", "volts amps", "spin amps", "amps spin"] {
+        points = named.words().list()
+        if model_refusal(left, satellite, points) is some(subject) {
+          expect run_command("-s store latest {satellite} {named}")
             == CommandResult { exit_code: 1, stderr: "beacon: no value is known for {subject}\n" }
         } else {
-          expect rows("{satellite} {point}") == expected
+          expect rows("{satellite} {named}") == model_rows(left).filter(row => {
+            cells = row.words().list()
+            cells[0] == "{satellite}" and (points.is_empty() or points.has(cells[1]))
+          })
         }
       }
     }

@@ -83,7 +83,8 @@ In rules 6, 7 and 9, withdrawals and restores count as uploads, and `withdrawals
 - A row with a name or a value of over 200 bytes is shown in full, but isn't lined up with the others.
 - A query that names anything unknown prints no rows, and says "no value is known for arc", or
   "no value is known for amps of cube". A satellite that has only sent empty `points` is unknown.
-  So is one whose points are all cleared, and the message then names just the satellite.
+  So is one whose points are all cleared, and the message then names just the satellite, unless the
+  first point that the query names is a cleared one.
 - A query may show an upload that was cut off after its write, and syncs that upload first. But if
   the disk had already failed to sync it, a power loss before the next upload takes those values
   back. Nothing confirmed is lost.

@@ -216,7 +216,7 @@ fn query(folder: Path, satellite: Text?, points: [Text]) -> Text {
   }
 
   ids = report.select(known, satellite, points) catch e {
-    fail Failure { problem: :no_value, message: "no value is known for {e.subject}" }
+    fail Failure { problem: :no_value, message: e.message() }
   }
 
   report.format(known, ids)

@@ -457,7 +457,7 @@ test "nulls clear points, are withdrawn and restored, and give way to values" wi
     expect output_of("latest") == while_off
     expect run_command("-s store latest cube payload_temp") == CommandResult {
       exit_code: 1,
-      stderr: "beacon: no value is known for payload_temp of cube\n",
+      stderr: "beacon: no value is known for payload_temp of cube: cleared at reboots 4, seconds 20, heard by oslo at 2027-01-07T08:00:10.000Z\n",
     }
 
     expect output_of("withdraw {null_frame}") == "confirmed withdrawal, 3 points changed\n"
@@ -477,9 +477,11 @@ test "nulls clear points, are withdrawn and restored, and give way to values" wi
 
       """
     expect output_of("latest") == at_last
-    for names in ["arc", "arc payload_temp"] {
-      expect run_command("-s store latest {names}")
-        == CommandResult { exit_code: 1, stderr: "beacon: no value is known for arc\n" }
+    expect run_command("-s store latest arc")
+      == CommandResult { exit_code: 1, stderr: "beacon: no value is known for arc\n" }
+    expect run_command("-s store latest arc payload_temp") == CommandResult {
+      exit_code: 1,
+      stderr: "beacon: no value is known for payload_temp of arc: cleared at reboots 1, seconds 9, heard by perth at 2027-01-07T08:00:11.000Z\n",
     }
   })
 }

@@ -2,6 +2,7 @@
 import json
 import unicode
 import ordering/latest { Latest, PointId }
+import ordering/readings { Name, Reading }
 import ordering/withdrawals { Withdrawal }
 
 const headings: List<Text> = [
@@ -14,7 +15,15 @@ const withdrawal_headings: List<Text> = [
 
 const max_aligned_bytes = 200
 
-pub data NoValue { subject: Text }
+// `cleared_by` is the null that took the place of a value, if the subject is a cleared point.
+pub data NoValue { subject: Text, cleared_by: Reading? = none }
+
+pub fn NoValue.message(self) -> Text {
+  unknown = "no value is known for {@subject}"
+  null = @cleared_by else return unknown
+  onboard = "reboots {null.time.reboots}, seconds {null.time.seconds}"
+  "{unknown}: cleared at {onboard}, heard by {show_name(null.station)} at {null.heard_at}"
+}
 
 pub spec fn is_asked_for(id: PointId, satellite: Text?, points: [Text]) -> Bool {
   if satellite is some(name) {
@@ -23,7 +32,7 @@ pub spec fn is_asked_for(id: PointId, satellite: Text?, points: [Text]) -> Bool 
 }
 
 // Returns the points that a query asks for. With no `points` that's all of the satellite's, and
-// with no satellite it's everything. A cleared point is treated like one that was never heard.
+// with no satellite it's everything. A cleared point is never among them.
 pub fn select(known: Latest, satellite: Text?, points: [Text]) -> List<PointId> {
   claim if succeeds {
     every id: PointId {
@@ -50,19 +59,26 @@ pub fn select(known: Latest, satellite: Text?, points: [Text]) -> List<PointId> 
   })
 
   name = satellite else return ids
-  if ids.is_empty() { fail NoValue { subject: show_name(name) } }
-  if points.is_empty() { return ids }
+  if points.is_empty() {
+    if ids.is_empty() { fail NoValue { subject: show_name(name) } }
+    return ids
+  }
 
   heard = Set.of(ids.map(id => id.point[..]))
   for point in points {
-    if not heard.has(point) {
-      fail NoValue { subject: "{show_name(point)} of {show_name(name)}" }
-    }
+    if heard.has(point) { continue }
+    cleared_by = find_reading(known, name, point)
+    if ids.is_empty() and cleared_by is none { fail NoValue { subject: show_name(name) } }
+    fail NoValue { subject: "{show_name(point)} of {show_name(name)}", cleared_by }
   }
 
   asked_for = Set.of(points)
   prove every id: PointId { asked_for.has(id.point) == points.has(id.point) }
   ids.filter(id => asked_for.has(id.point))
+}
+
+fn find_reading(known: Latest, satellite: Str, point: Str) -> Reading? {
+  known.readings.get(PointId { satellite: try Name.of(satellite), point: try Name.of(point) })
 }
 
 // The rows are sorted, because the table's own order shows which frames arrived first.

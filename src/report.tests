@@ -1,5 +1,5 @@
 import json
-import ordering/readings { Name, OnboardTime, Reading }
+import ordering/readings { OnboardTime }
 
 // What a name can have that's easy to miss, or to mistake for a part of the table.
 table Piece      | text: Str   | is_visible: Bool {
@@ -80,8 +80,13 @@ test "a cleared point is never selected, nor a satellite that has no others" {
   ]))
 
   expect select(known, none, []) == [volts] and select(known, "cube", []) == [volts]
-  expect select(known, "cube", ["volts", "amps"]) fails NoValue { subject: "amps of cube" }
-  expect select(known, "arc", []) fails NoValue { subject: "arc" }
+  expect select(known, "cube", ["volts", "amps"]) fails NoValue {
+    subject: "amps of cube",
+    cleared_by: some(_),
+  }
+
+  expect select(known, "cube", ["", "amps"]) fails NoValue { cleared_by: none, .. }
+  expect select(known, "arc", []) fails NoValue { subject: "arc", cleared_by: none }
 }
 
 test "withdrawals are sorted by each column in turn, with left-out options first" {

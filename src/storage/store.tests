@@ -433,6 +433,82 @@ test "a withdrawal or a restore makes nothing where there's no store"
   expect io.list_names("store").is_empty()
 }
 
+// Each makes the table far larger, with frames from second six.
+type Bulk = many_points | many_uploads | long_value
+
+fn Bulk.upload(self) {
+  if self is :long_value {
+    _ = save("store", batch(6, "volts", "7".repeat(1_200_000)))
+    return
+  }
+
+  uploads = if self is :many_uploads { 10 } else { 1 }
+  for upload in 0..uploads {
+    var frames = Batch.new()
+    for number in 0..5_000 / uploads { frames.add(frame(6, "p{upload} {number}", "1")) }
+    _ = save("store", frames)
+  }
+}
+
+// Every command reads the whole log. This leaves out the zeros that it sets aside.
+fn log_bytes() -> Size {
+  [0, 1].sum(number => io.read(log_file("store", number)).trim_chars("\0").size)
+}
+
+const second_seven = Withdrawal { satellite: "cube", reboots: 1, seconds: 7 }
+
+type Shrink = withdrawal | newer_value | newer_null | restored_null
+
+test "however the table shrinks, the log that every command reads shrinks with it"
+    with Fs, Disk, FileInfo, FileControl = FakeDisk.new() {
+  // Only a withdrawal takes points out of the table.
+  bulk = each(Bulk.all)
+  shrink = if bulk is :long_value { each(Shrink.all) } else { Shrink.withdrawal }
+  _ = save("store", batch(5, "volts", "7.9"))
+  _ = withdraw("store", second_seven)
+  _ = save("store", batch(7, "volts", none))
+  bulk.upload()
+  match shrink {
+    :withdrawal => _ = withdraw("store", second_six)
+    :newer_value => _ = save("store", batch(8, "volts", "8.0"))
+    :newer_null => _ = save("store", batch(8, "volts", none))
+    :restored_null => _ = restore("store", second_seven)
+  }
+
+  expect load("store").readings.size == 1 and log_bytes() < 1_000
+}
+
+test "a large table that hasn't shrunk isn't written again"
+    with Fs, Disk, FileInfo, FileControl = FakeDisk.new() {
+  each(Bulk.all).upload()
+  _ = save("store", batch(5, "amps", "0.2"))
+  _ = withdraw("store", second_seven)
+  _ = restore("store", second_seven)
+  expect [0, 1].all(number => generations.of_log_file(log_file("store", number)) == 1)
+}
+
+fn withdrawing_tool() -> u8 {
+  _ = withdraw("store", second_six) catch e { return io.report(1, "{e}") }
+  0
+}
+
+test "whatever cuts off a flood's withdrawal, the log is small once that's run again"
+    with scenarios {
+  set_time_limit(120s)
+  scenarios.run(withdrawing_tool, autostart: false, () => {
+    _ = main_host()
+      .run_function(() => save("store", batch(5, "volts", "7.9")) catch e { panic("{e}") })
+    main_host().run_function(() => Bulk.long_value.upload() catch e { panic("{e}") })
+
+    simulate(() => _ = run_command(""))
+    expect run_command("").exit_code == 0
+    power_loss()
+    (stored, size) =
+      main_host().run_function(() => (load("store"), log_bytes()) catch e { panic("{e}") })
+    expect stored.readings == table_of(5, "volts", "7.9").readings and size < 1_000
+  })
+}
+
 // With no arguments, this prints the store. With a point's name, it saves a reading that's long
 // enough to make a checkpoint due in a small store.
 fn checkpointing_tool() -> u8 {

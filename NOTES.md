@@ -24,7 +24,7 @@ None.
 11. Only a withdrawal can take a point back to an older frame, or remove it. An upload or a restore
     never does, except that a newer null removes its point.
 12. A withdrawal or a restore that needs lost or damaged frames is refused, and changes nothing.
-13. No command's memory grows with the frames that are already kept.
+13. No command's memory grows with the frames that are already kept, even those that are withdrawn.
 14. `latest` never shows a null, or a row for a cleared point.
 15. An upload, a withdrawal or a restore only changes the store that it locked, even if that's moved
     or a link to it is switched.
@@ -90,7 +90,10 @@ In rules 6, 7 and 9, withdrawals and restores count as uploads, and `withdrawals
   back. Nothing confirmed is lost.
 - A store that lacks one of its two log files, or breaks rule 9, is refused as damaged, and its log
   is left as it was. To start again, remove the whole folder.
-- telemetry.end notes how long the log is, except after an upload that ends with a checkpoint. If a
+- A change that leaves the table at under half its size, and about a megabyte smaller, ends with a
+  checkpoint, and says that the log was rewritten. If that fails, the change is still confirmed. The
+  next change tries again, even one that changes nothing, and until then commands are slower.
+- telemetry.end notes how long the log is, except after a change that ends with a checkpoint. If a
   copy cuts the log short and also loses that note, the store can open without its last uploads, as
   after a crash. If the log, the note and the kept frames are all gone, an upload starts a new log,
   and says so. So check each copy.

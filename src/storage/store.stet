@@ -11,6 +11,7 @@ import ordering/withdrawals { Withdrawal, admit, is_best_of, is_set_aside }
 import server/wal
 import ./archive { Extent }
 import ./batches { Batch }
+import ./footprint { Peak }
 import ./generations
 import ./held_folder { HeldFolder }
 import ./records { State }
@@ -60,12 +61,21 @@ fn is_older_than_note(folder: Path) -> Bool {
   [0, 1].all(number => generations.of_log_file(log_file(folder, number)) < noted)
 }
 
+type OpenLog { writer: wal.Writer, peak: Peak }
+
 // Replays the log into `state`, and makes the log if there's none.
-fn open_log(folder: Path, edit state: State) -> wal.Writer {
+fn open_log(folder: Path, edit state: State) -> OpenLog {
   claim before wal.open_existing(_, _, _) { is_log_begun(folder) returned _ }
 
   _ = is_log_begun(folder)
-  wal.open_existing(folder, log_name, record => records.replay(edit state, record))
+  var peak = Peak.new()
+  writer = wal.open_existing(folder, log_name, record => {
+    is_applied = records.replay(edit state, record)
+    peak.note(record, state)
+    is_applied
+  })
+
+  OpenLog { writer, peak }
 }
 
 fn sync_log(folder: Path) {
@@ -91,19 +101,14 @@ fn cut_leftovers(folder: Path, counted: Extent) {
 
 // Frees any room that an earlier command left taken, and returns the log to go on with. A command
 // that damaged frames would refuse has to change nothing, so it passes `spares_damage`.
-fn make_room(
-  folder: Path,
-  take log: wal.Writer,
-  counted: Extent,
-  spares_damage: Bool,
-) -> wal.Writer {
+fn make_room(folder: Path, take log: OpenLog, counted: Extent, spares_damage: Bool) -> OpenLog {
   if not archive.has_leftovers(folder, counted) { return log }
   if spares_damage and not archive.is_intact(folder, counted) { return log }
 
   // After a crash the log copies itself as it's opened, and takes no record if that found no room.
-  _ = take log
+  _ = take log.writer
   cut_leftovers(folder, counted)
-  wal.open_existing(folder, log_name, _ => true)
+  OpenLog { writer: wal.open_existing(folder, log_name, _ => true), peak: log.peak }
 }
 
 // Adds the batch to the kept frames, and returns their extent for the log to record. Call
@@ -212,7 +217,7 @@ pub fn save(folder: Path, batch: Batch, checkpoint_bytes: Size = 4 << 20) -> Sav
     var state = State.new()
     var log = open_log(folder, edit state)
     log = make_room(folder, log, state.kept, spares_damage: false)
-    log.set_checkpoint_size(checkpoint_bytes)
+    log.writer.set_checkpoint_size(checkpoint_bytes)
     if batch.size() == 0 {
       commit(turn, log, none, state)
       return Saved { updated: 0, withdrawn: 0 }
@@ -399,7 +404,7 @@ spec fn has_just_the_frames_read(frames: [Frame]) -> Bool {
 
 // Writes the record, if there is one, and then syncs the log and closes it. `state` is what the
 // log holds with that record.
-fn commit(turn: HeldFolder, take log: wal.Writer, record: [u8]?, state: State) {
+fn commit(turn: HeldFolder, take log: OpenLog, record: [u8]?, state: State) {
   // It only succeeds once the record has been written, and the log has then been synced.
   claim if succeeds { wal.wait_synced returned true }
   claim if succeeds and record is not none { wal.write returned _ }
@@ -415,13 +420,14 @@ fn commit(turn: HeldFolder, take log: wal.Writer, record: [u8]?, state: State) {
   {
     // The change would be safe in the moved store, but missing from the one that's now in use.
     turn.fail_if_moved()
+    has_shrunk = log.peak.is_far_above(state)
 
     // A BlockingLog would be shorter, but it's never closed. Closing notes the log's length,
     // without which damage to the last confirmed upload would pass for a torn write, and be
     // dropped.
-    with wal.Wal = edit log {
+    with wal.Wal = edit log.writer {
       if record is some(encoded) { _ = wal.write(encoded) }
-      (is_durable, _) = tasks.race(() => sync_and_checkpoint(), () => run_writer(state))
+      (is_durable, _) = tasks.race(() => sync_and_checkpoint(has_shrunk), () => run_writer(state))
       if not is_durable { fail error.other("the disk didn't confirm the write") }
     }
   } catch e {
@@ -434,12 +440,12 @@ fn commit(turn: HeldFolder, take log: wal.Writer, record: [u8]?, state: State) {
 
 // Returns whether the whole log is on the disk. That includes the records that were replayed, since
 // a command with nothing to write is confirmed on the strength of those.
-fn sync_and_checkpoint() -> Bool {
+fn sync_and_checkpoint(has_shrunk: Bool) -> Bool {
   if not wal.wait_synced(wal.last_seq()) { return false }
 
   // The writer would abandon a checkpoint when it's canceled, so wait for one. If that fails, the
   // upload is still safe in the log, and a later one tries again.
-  if wal.is_checkpoint_due() { _ = wal.checkpoint_now() }
+  if has_shrunk or wal.is_checkpoint_due() { _ = wal.checkpoint_now() }
   true
 }
 

@@ -102,6 +102,8 @@ fn cut_leftovers(folder: Path, counted: Extent) {
 // Frees any room that an earlier command left taken, and returns the log to go on with. A command
 // that damaged frames would refuse has to change nothing, so it passes `spares_damage`.
 fn make_room(folder: Path, take log: OpenLog, counted: Extent, spares_damage: Bool) -> OpenLog {
+  claim before archive.cut(_, kept) { kept == counted and is_log_synced(folder) }
+
   if not archive.has_leftovers(folder, counted) { return log }
   if spares_damage and not archive.is_intact(folder, counted) { return log }
 
@@ -123,6 +125,7 @@ fn keep(turn: HeldFolder, state: State, batch: Batch) -> Extent {
 
   // The file is only begun again if the log counts nothing in it.
   claim before archive.create(_, _) { state.kept.size == 0 }
+  claim before archive.cut(_, kept) { kept == state.kept }
 
   folder = turn.path
   {
@@ -416,6 +419,11 @@ fn commit(turn: HeldFolder, take log: OpenLog, record: [u8]?, state: State) {
 
   // A checkpoint takes the place of the whole log, so it has the whole state.
   claim before wal.Checkpoint.put(_, snapshot) { records.is_snapshot(snapshot, state) }
+
+  // After a failure, it only cuts off frames that the log then doesn't count.
+  claim before archive.cut(_, kept) {
+    last replay_log returned logged and kept == logged.kept and is_log_synced(turn.path)
+  }
 
   {
     // The change would be safe in the moved store, but missing from the one that's now in use.

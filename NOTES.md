@@ -1,7 +1,11 @@
 # Notes
 
 ## Open questions about the spec
-None.
+- The ticket says that even a store's first upload leaves `withdraw` and `restore` working. If it's
+  cut off before it has made the log, should they make the store? Here they exit 3, as on any folder
+  with no store, so that a mistyped folder isn't confirmed.
+- After a killed upload, the next withdrawal or restore frees its room. Should it, if the kept frames
+  are damaged? Here it doesn't, since rule 12 says that its refusal changes nothing.
 
 ## Rules that must always hold
 1. A late frame never replaces a newer value. Newer means a higher reboot count, or the same count
@@ -63,8 +67,7 @@ In rules 6, 7 and 9, withdrawals and restores count as uploads, and `withdrawals
 - An upload that saves nothing gives its frames' room back before it exits. If it's killed, or the
   disk refuses that too, the next upload, withdrawal or restore does, even one that changes nothing.
   But a withdrawal or a restore leaves damaged frames as they are (rule 12).
-- A first upload that fails leaves an empty store, or none if it hadn't yet made the log. With none,
-  `withdraw` and `restore` exit 3, as they did before it.
+- A first upload that fails leaves an empty store, or none if it hadn't yet made the log.
 - After a power loss, or a kill while a record is written, the next change needs room for a copy of
   the log. If that doesn't fit even in the room that it frees, it fails, and says how much is needed.
 - A withdrawal with an option that's given twice is refused, and so is a restore.
@@ -101,6 +104,8 @@ In rules 6, 7 and 9, withdrawals and restores count as uploads, and `withdrawals
   says so. If it had already begun to write its record, it's confirmed, and is in the moved store.
 - The store's files start out private to the user who made them. A query only needs to read them,
   but it's refused if the disk won't sync them. telemetry.frames starts with the log's permissions.
+- Freeing room trusts the log. So in a copy whose log has lost its last uploads unnoticed, the first
+  change of any kind erases their frames.
 - An upload makes an empty folder, gate, in the store. A query that may not read and search it is
   still answered, but doesn't give way to a waiting upload, so rule 6 doesn't cover it.
 - A turn has no time limit, so a command that's suspended in its turn, or while it waits for one,

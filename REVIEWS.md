@@ -1,4 +1,5 @@
 # Reviews
+Bugs 1 to 6 below have since been mended, and so has gap 3. Bug 7 now only affects queries.
 
 ## 2027-01-07, of 404493d
 I found four bugs. In none does `latest` show a wrong value, but the first loses confirmed frames.

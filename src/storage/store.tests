@@ -450,9 +450,10 @@ fn Bulk.upload(self) {
   }
 }
 
-// Every command reads the whole log. This leaves out the zeros that it sets aside.
+// Every command replays the newer file. This leaves out the zeros that the log sets aside.
 fn log_bytes() -> Size {
-  [0, 1].sum(number => io.read(log_file("store", number)).trim_chars("\0").size)
+  numbers = [0, 1].map(number => generations.of_log_file(log_file("store", number)))
+  io.read(log_file("store", if numbers[1] > numbers[0] { 1 } else { 0 })).trim_chars("\0").size
 }
 
 const second_seven = Withdrawal { satellite: "cube", reboots: 1, seconds: 7 }
@@ -476,6 +477,7 @@ test "however the table shrinks, the log that every command reads shrinks with i
   }
 
   expect load("store").readings.size == 1 and log_bytes() < 1_000
+  expect store_files().values().sum(contents => contents.trim_chars("\0").size) < 1_000
 }
 
 test "a large table that hasn't shrunk isn't written again"

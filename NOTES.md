@@ -4,8 +4,8 @@
 - The ticket says that even a store's first upload leaves `withdraw` and `restore` working. If it's
   cut off before it has made the log, should they make the store? Here they exit 3, as on any folder
   with no store, so that a mistyped folder isn't confirmed.
-- After a killed upload, the next withdrawal or restore frees its room. Should it, if the kept frames
-  are damaged? Here it doesn't, since rule 12 says that its refusal changes nothing.
+- After a killed upload, the next withdrawal or restore frees its room. Should it, if the kept
+  frames are damaged? Here it doesn't, since rule 12 says that its refusal changes nothing.
 
 ## Rules that must always hold
 1. A late frame never replaces a newer value. Newer means a higher reboot count, or the same count
@@ -32,7 +32,8 @@
 14. `latest` never shows a null, or a row for a cleared point.
 15. An upload, a withdrawal or a restore only changes the store that it locked, even if that's moved
     or a link to it is switched.
-16. Freeing or reusing a failed upload's room never loses a confirmed frame, even if the power fails.
+16. Freeing or reusing a failed upload's room never loses a confirmed frame, even if the power
+    fails.
 17. An upload that fails or is killed leaves `withdraw` and `restore` working, if there's a store.
 
 In rules 6, 7 and 9, withdrawals and restores count as uploads, and `withdrawals` as a query.
@@ -69,7 +70,8 @@ In rules 6, 7 and 9, withdrawals and restores count as uploads, and `withdrawals
   But a withdrawal or a restore leaves damaged frames as they are (rule 12).
 - A first upload that fails leaves an empty store, or none if it hadn't yet made the log.
 - After a power loss, or a kill while a record is written, the next change needs room for a copy of
-  the log. If that doesn't fit even in the room that it frees, it fails, and says how much is needed.
+  the log. If that doesn't fit even in the room that it frees, it fails, and says how much is
+  needed.
 - A withdrawal with an option that's given twice is refused, and so is a restore.
 - Withdrawals are never merged. A restore lifts just one, and its frames stay set aside if another
   matches them.
@@ -80,10 +82,12 @@ In rules 6, 7 and 9, withdrawals and restores count as uploads, and `withdrawals
 - Once this version has saved anything in a store, versions from before withdrawals refuse to open
   it. One from before nulls refuses any command that has to read a null, and never shows one.
 - A query's rows are sorted by satellite and point.
-- A name is shown as a JSON string if it has a control or invisible character, a space at either end,
-  two spaces in a row or a leading quote, as in `"cube "` or `"cube\u200e"`. Such characters are
-  escaped in a value too. Letters that look alike, such as a Latin and a Cyrillic e, aren't marked.
-- A row with a name or a value of over 200 bytes is shown in full, but isn't lined up with the others.
+- A name is shown as a JSON string if it has a control or invisible character, a space at either
+  end, two spaces in a row or a leading quote, as in `"cube "` or `"cube\u200e"`. Such characters
+  are escaped in a value too. Letters that look alike, such as a Latin and a Cyrillic e, aren't
+  marked.
+- A row with a name or a value of over 200 bytes is shown in full, but isn't lined up with the
+  others.
 - A query that names anything unknown prints no rows, and says "no value is known for arc", or
   "no value is known for amps of cube". A satellite that has only sent empty `points` is unknown.
   So is one whose points are all cleared, and the message then names just the satellite, unless the

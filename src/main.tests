@@ -105,6 +105,70 @@ test "a bad line or a missing file saves nothing" with scenarios {
   })
 }
 
+test "two files are uploaded together, and no refused command then changes them" with scenarios {
+  first = """
+    \{"satellite":"cube","reboots":4,"seconds":10,"station":"quito","heard_at":"2027-01-07T09:00:00.000250+01:00","points":\{"volts":7.90,"count":9}}
+
+    \{"satellite":"cube","reboots":3,"seconds":9000,"station":"perth","heard_at":"2027-01-07T23:30:00Z","rssi":-97,"points":\{"volts":6.1,"heater":true}}
+
+    """
+  second = """
+    \{"satellite":"cube","reboots":4,"seconds":10,"station":"oslo","heard_at":"2027-01-07T08:00:00.000250Z","points":\{"volts":7.90}}
+    \{"satellite":"cube","reboots":4,"seconds":10,"station":"perth","heard_at":"2027-01-07T08:00:05Z","points":\{"count":10}}
+    \{"satellite":"cube ","reboots":1,"seconds":1,"station":"oslo","heard_at":"2027-01-07T08:01:00Z","points":\{"volts":5}}
+
+    """
+  bad = """
+    \{"satellite":"cube","reboots":5,"seconds":1,"station":"oslo","heard_at":"2027-01-07T09:00:00Z","points":\{"volts":8.0}}
+
+    \{"satellite":"cube","reboots":5,"seconds":2.5,"station":"oslo","heard_at":"2027-01-07T09:00:01Z","points":\{"volts":8.1}}
+
+    """
+  good = """
+    \{"satellite":"cube","reboots":6,"seconds":1,"station":"oslo","heard_at":"2027-01-07T10:00:00Z","points":\{"volts":8.2}}
+
+    """
+  refusals: List<(Text, Int, Text)> = [
+    ("-s store upload good bad", 1, "bad: line 3: seconds"),
+    ("-s store upload good gone", 2, "gone"),
+    ("-s store withdraw --station oslo --station perth", 2, "twice"),
+    (
+      "-s store withdraw --satellite cube --station {"x".repeat(201)}",
+      2,
+      "beacon: --station: can't be longer than 200 bytes (see --help)\n",
+    ),
+    ("-s store restore --station perth", 1, "no such withdrawal"),
+    ("-s sotre withdraw --station perth", 3, "isn't confirmed"),
+  ]
+  with_tool(() => {
+    write_file("first", first)
+    write_file("second", second)
+    write_file("bad", bad)
+    write_file("good", good)
+    expect run_command("-s store upload first second") == CommandResult {
+      stdout: "confirmed 5 frames, 4 points updated\n",
+      stderr: new_store_notice,
+    }
+
+    for (command, exit_code, message) in refusals {
+      answer = run_command(command)
+      expect answer.exit_code == exit_code
+        and answer.stdout == ""
+        and answer.stderr.contains(message)
+    }
+
+    shown = """
+      SATELLITE  POINT   VALUE  REBOOTS  SECONDS  STATION  HEARD AT
+      cube       count   10     4        10       perth    2027-01-07T08:00:05.000Z
+      cube       heater  true   3        9000     perth    2027-01-07T23:30:00.000Z
+      cube       volts   7.90   4        10       oslo     2027-01-07T08:00:00.000250Z
+      "cube "    volts   5      1        1        oslo     2027-01-07T08:01:00.000Z
+
+      """
+    expect output_of("latest") == shown
+  })
+}
+
 test "a name of over 200 bytes is refused without being repeated, and saves nothing"
     with scenarios {
   long = "x".repeat(each(201, 40_000))
@@ -1478,5 +1542,28 @@ test "whenever two stores are swapped, a change is made in full to one of them, 
     }
 
     expect operation > 30 and harmful == []
+  })
+}
+
+test "a change fails, and says so, if its store is swapped while it waits for its turn"
+    with scenarios {
+  (change, swap) = (each(Change.all), each(Swap.all))
+  with_tool(() => {
+    prepare_changes()
+    for name in ["a", "b"] { copy_store("store", name) }
+    on_host(() => swap.put_in("a"))
+    process = main_host().run_function(() => {
+      _slow_query = io.lock("current/", shared: true)
+      waiting = start_command(change.arguments.replace("-s store", "-s current"))
+      wait(1s)
+      swap.replace("a", by: "b")
+      waiting
+    })
+
+    expect process.wait_for_exit(1m) == 3 and process.stdout() == ""
+    expect process.stderr()
+      .ends_with("isn't confirmed: the store was moved or replaced meanwhile\n")
+    unchanged = contents_of("store")
+    expect contents_of("a") == unchanged and contents_of("current") == unchanged
   })
 }

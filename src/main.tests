@@ -8,6 +8,7 @@ import server/scenarios {
   CommandResult, check_all_or_nothing, check_concurrent, main_host, power_loss, read_file_bytes,
   run_command, set_disk_fault, start_command, wait, write_file,
 }
+import storage/fixtures { on_host, unpack_older_store }
 
 // The log says this when an upload makes the store, which gives away a mistyped folder.
 const new_store_notice =
@@ -210,14 +211,19 @@ test "a name with a NUL is refused, and saves nothing" with scenarios {
   })
 }
 
+// Stores the value 7 under any names, as a version from before the rules for names would have.
+fn save_unchecked_names(satellite: Name, point: Name, station: Name) {
+  time = OnboardTime { reboots: 1, seconds: 2 }
+  values = Map.of_pairs([(point, some(Text("7")))])
+  var batch = Batch.new()
+  batch.add(Frame { satellite, time, station, heard_at: Moment.epoch(), values })
+  _ = on_host(() => store.save("store", batch))
+}
+
 test "names with a NUL that a store already has are still shown, and outlast a withdrawal"
     with scenarios {
-  time = OnboardTime { reboots: 1, seconds: 2 }
-  values = Map.of_pairs([(Name("v\0"), some(Text("7")))])
-  var earlier = Batch.new()
-  earlier.add(Frame { satellite: "c\0", time, station: "p\0", heard_at: Moment.epoch(), values })
   with_tool(() => {
-    _ = main_host().run_function(() => store.save("store", earlier) catch e { panic("{e}") })
+    save_unchecked_names(satellite: "c\0", point: "v\0", station: "p\0")
     for command in ["upload", "withdraw --station p", "restore --station p"] {
       _ = output_of(command, frame(1, 1, ""))
       expect rows() == [`"c\u0000" "v\u0000" 7 1 2 "p\u0000" 1970-01-01T00:00:00.000Z`]
@@ -237,13 +243,9 @@ test "a name may have 200 bytes once its escapes are read, and a value more" wit
 
 test "longer names that a store already has are still queried, and outlast uploads" with scenarios {
   (satellite, point, station) = ("s".repeat(201), "p".repeat(300), "x".repeat(1_000))
-  time = OnboardTime { reboots: 1, seconds: 2 }
-  values = Map.of_pairs([(Name(point), some(Text("7")))])
-  var earlier = Batch.new()
-  earlier.add(Frame { satellite, time, station, heard_at: Moment.epoch(), values })
   expected = ["{satellite} {point} 7 1 2 {station} 1970-01-01T00:00:00.000Z"]
   with_tool(() => {
-    _ = main_host().run_function(() => store.save("store", earlier) catch e { panic("{e}") })
+    save_unchecked_names(satellite, point, station)
     expect rows("{satellite} {point}") == expected
 
     // The second value is long enough to make a checkpoint.
@@ -603,7 +605,7 @@ test "on a missing store, the commands for withdrawals make nothing" with scenar
   with_tool(() => {
     answer = run_command("-s store {command}")
     expect answer.exit_code == 3 and answer.stdout == ""
-    expect not main_host().run_function(() => io.exists("store") catch e { panic("{e}") })
+    expect not on_host(() => io.exists("store"))
   })
 }
 
@@ -1014,14 +1016,12 @@ test "whatever fails, an upload's nulls and values are saved together" with scen
   })
 }
 
-const first_format = embed "storage/first_format/"
-
 test "whatever fails in the first change to an older store, its values are kept" with scenarios {
   set_time_limit(120s)
   command = each("upload second", "withdraw --station lima")
   with_tool(() => {
     write_passes()
-    for (name, contents) in first_format { write_file("store/{name}", contents) }
+    on_host(() => unpack_older_store("store"))
     old_rows = rows()
     simulate(() => _ = run_command("-s store {command}"))
     expect run_command("-s store {command}").exit_code == 0
@@ -1120,8 +1120,8 @@ test "queries run side by side, but don't overtake a change that's waiting" with
   with_tool(() => {
     _ = send(frame(1, 1, `"volts":7.0`) + frame(1, 0, `"volts":6.9`, "perth"))
     write_file("pass", frame(1, 2, `"volts":7.1`))
-    (uploading, late_query) = main_host().run_function(() => {
-      _slow_query = io.lock("store/", shared: true) catch e { panic("{e}") }
+    (uploading, late_query) = on_host(() => {
+      _slow_query = io.lock("store/", shared: true)
       expect rows() == ["cube volts 7.0 1 1 oslo 2027-01-07T08:00:00.000Z"]
 
       first = start_command("-s store {change}")
@@ -1157,7 +1157,7 @@ test "a query never looks at the log during an upload's turn, wherever that begi
         operation,
         1s,
         () => rows(),
-        _ => main_host().run_function(() => spoil_log_for_a_turn() catch e { panic("{e}") }),
+        _ => on_host(() => spoil_log_for_a_turn()),
       )
       expect shown == ["cube volts 7.0 1 1 oslo 2027-01-07T08:00:00.000Z"]
       if spoiled is none { break }
@@ -1172,8 +1172,8 @@ test "an upload that's held up by a suspended query says so" with scenarios {
   with_tool(() => {
     _ = send("")
     write_passes()
-    main_host().run_function(() => {
-      _suspended_query = io.lock("store/gate/", shared: true) catch e { panic("{e}") }
+    on_host(() => {
+      _suspended_query = io.lock("store/gate/", shared: true)
       uploading = start_command("-s store upload first")
       wait(1m)
       expect uploading.stderr()
@@ -1190,8 +1190,8 @@ test "whatever holds commands up, each says so, and then carries on" with scenar
   with_tool(() => {
     _ = send("")
     write_passes()
-    processes = main_host().run_function(() => {
-      _suspended = io.lock(held, shared: is_shared) catch e { panic("{e}") }
+    processes = on_host(() => {
+      _suspended = io.lock(held, shared: is_shared)
       started = commands.map(command => start_command(command.arguments))
       wait(5s)
       expect started.all(process => process.stderr() == "")
@@ -1265,7 +1265,7 @@ fn Start.prepare(self) {
       _ = send("")
       _ = output_of("withdraw --station perth")
     }
-    :older => for (name, contents) in first_format { write_file("store/{name}", contents) }
+    :older => on_host(() => unpack_older_store("store"))
     :ordinary => prepare_changes()
     :long_log => {
       prepare_changes()
@@ -1380,11 +1380,6 @@ test "whatever fails while an upload's room is freed or reused, no confirmed fra
   })
 }
 
-// Runs `f` on the simulated machine, as another program would.
-fn on_host(f: fn() fails io.Error) {
-  main_host().run_function(() => f() catch e { panic("{e}") })
-}
-
 // Does `mv store old; mv other store`.
 fn swap_stores() {
   io.rename("store", "old", durable: false)
@@ -1401,9 +1396,9 @@ test "a store that's swapped in during an upload keeps its frames" with scenario
       operation,
       1m,
       () => send(frame(4, 30, `"amps":0.2`)),
-      _ => on_host(swap_stores),
+      _ => on_host(() => swap_stores()),
     )
-    if swapped is none { on_host(swap_stores) }
+    if swapped is none { on_host(() => swap_stores()) }
 
     expect output_of("withdraw --station perth") == "confirmed withdrawal, 1 point changed\n"
     expect rows("cube volts") == ["cube volts 7.9 4 10 oslo 2027-01-07T08:00:00.000Z"]
@@ -1517,7 +1512,7 @@ test "whenever two stores are swapped, a change is made in full to one of them, 
     _ = run_command("-s small upload", input: frame(2, 9, `"spin":1`, "lima"))
     _ = run_command("-s small withdraw --station perth")
     on_host(() => io.make_folders("empty"))
-    for (name, contents) in first_format { write_file("older/{name}", contents) }
+    on_host(() => unpack_older_store("older"))
     (a_before, a_after) = before_and_after(trial.first, trial.command)
     (b_before, b_after) = before_and_after(trial.second, trial.command)
 
@@ -1552,7 +1547,7 @@ test "a change fails, and says so, if its store is swapped while it waits for it
     prepare_changes()
     for name in ["a", "b"] { copy_store("store", name) }
     on_host(() => swap.put_in("a"))
-    process = main_host().run_function(() => {
+    process = on_host(() => {
       _slow_query = io.lock("current/", shared: true)
       waiting = start_command(change.arguments.replace("-s store", "-s current"))
       wait(1s)

@@ -5,6 +5,7 @@ import ordering/readings { Count, Name, OnboardTime }
 import server/scenarios {
   check_all_or_nothing, check_concurrent, main_host, power_loss, run_command,
 }
+import ./fixtures { on_host, unpack_older_store }
 
 fn frame(seconds: Count, point: Name, value: Text?) -> Frame {
   Frame {
@@ -70,12 +71,9 @@ test "an upload doesn't cover up the loss of kept frames"
   expect load("store").readings == table_of(5, "volts", "7.9").readings
 }
 
-// The first version made these files from the two frames in README.md. Never make them again.
-const first_format = embed "first_format/"
-
 test "a store that the first version made is still read, and added to"
     with Fs, Disk, FileInfo, FileControl = FakeDisk.new() {
-  for (name, contents) in first_format { Fs.write_file("store/{name}", contents) }
+  unpack_older_store("store")
   expect save("store", batch(5, "amps", "0.2")).updated == 1
 
   rows = load("store").readings.map(
@@ -94,7 +92,7 @@ test "a store that the first version made is still read, and added to"
 
 test "an older store's values are kept as frames, once, with the permissions of its log"
     with Fs, Disk, FileInfo, FileControl = FakeDisk.new() {
-  for (name, contents) in first_format { Fs.write_file("store/{name}", contents) }
+  unpack_older_store("store")
   file_details.chmod(log_file("store", 0), 0o660)
   for seconds in [11, 12] { _ = save("store", batch(seconds, "volts", "6.1")) }
 
@@ -372,7 +370,7 @@ test "a withdrawal brings back a frame that was late, and outlasts a checkpoint"
 
 test "each value of an older store is withdrawn by itself, and nothing older is behind it"
     with Fs, Disk, FileInfo, FileControl = FakeDisk.new() {
-  for (name, contents) in first_format { Fs.write_file("store/{name}", contents) }
+  unpack_older_store("store")
   if each(false, true) { _ = save("store", batch(5, "amps", "0.2")) }
   before = load("store").readings
 
@@ -498,15 +496,13 @@ test "whatever cuts off a flood's withdrawal, the log is small once that's run a
     with scenarios {
   set_time_limit(120s)
   scenarios.run(withdrawing_tool, autostart: false, () => {
-    _ = main_host()
-      .run_function(() => save("store", batch(5, "volts", "7.9")) catch e { panic("{e}") })
-    main_host().run_function(() => Bulk.long_value.upload() catch e { panic("{e}") })
+    _ = on_host(() => save("store", batch(5, "volts", "7.9")))
+    on_host(() => Bulk.long_value.upload())
 
     simulate(() => _ = run_command(""))
     expect run_command("").exit_code == 0
     power_loss()
-    (stored, size) =
-      main_host().run_function(() => (load("store"), log_bytes()) catch e { panic("{e}") })
+    (stored, size) = on_host(() => (load("store"), log_bytes()))
     expect stored.readings == table_of(5, "volts", "7.9").readings and size < 1_000
   })
 }
@@ -529,9 +525,7 @@ fn checkpointing_tool() -> u8 {
 
 // A checkpoint isn't due until the log has grown by the size of the last one, so a test of
 // checkpoints has to start small.
-fn start_small_store(in_file: Int) {
-  main_host().run_function(() => make_store_in_file(in_file) catch e { panic("{e}") })
-}
+fn start_small_store(in_file: Int) { on_host(() => make_store_in_file(in_file)) }
 
 test "the tool for these tests does make a checkpoint" with scenarios {
   scenarios.run(checkpointing_tool, autostart: false, () => {

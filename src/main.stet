@@ -54,8 +54,8 @@ spec fn gains_only_from_frames(before: [Frame], after: [Frame]) -> Bool {
   }
 }
 
-spec fn all_have_typable_names(uploaded: [Frame]) -> Bool {
-  every frame in uploaded { frame.has_typable_names() }
+spec fn all_have_allowed_names(uploaded: [Frame]) -> Bool {
+  every frame in uploaded { frame.has_allowed_names() }
 }
 
 // Adds each frame in a file, or else in standard input, to `batch`.
@@ -80,7 +80,7 @@ fn read_frames(path: Path?, edit batch: Batch) {
   }
 
   claim gains_only_from_frames(old batch.frames, batch.frames)
-  claim if all_have_typable_names(old batch.frames) { all_have_typable_names(batch.frames) }
+  claim if all_have_allowed_names(old batch.frames) { all_have_allowed_names(batch.frames) }
 
   var reader = io.reader_or_stdin(path), line_number = 0
   while reader.read_line() is some(line) {
@@ -102,13 +102,13 @@ fn points_text(count: Size) -> Text { count.with_noun("point", "points") }
 
 // All the input is read before the store is opened, so that a bad line saves nothing, and a slow
 // pipe holds nobody up. Returns the confirmation.
-fn upload(folder: Path, files: [cli.FileOrDash]) -> Text {
+fn upload(store_path: Path, files: [cli.FileOrDash]) -> Text {
   claim if succeeds { store.save returned _ }
 
   // It saves once, after every input has been read in full.
   claim store.save.calls.size <= 1
   claim before read_frames(_, _) { store.save never called }
-  claim before store.save(into, _, _) { into == folder and read_frames never failed }
+  claim before store.save(into, _, _) { into == store_path and read_frames never failed }
   claim before store.save(_, _, _) {
     if files.is_empty() {
       any read_frames(path, _) returned _ { path is none }
@@ -126,7 +126,7 @@ fn upload(folder: Path, files: [cli.FileOrDash]) -> Text {
 
   // It never adds a name with a NUL, which no withdrawal could give. Nor one of over 200 bytes,
   // since each name is stored with every one of its points.
-  claim before store.save(_, saved, _) { all_have_typable_names(saved.frames) }
+  claim before store.save(_, saved, _) { all_have_allowed_names(saved.frames) }
 
   var batch = Batch.new()
   {
@@ -136,7 +136,7 @@ fn upload(folder: Path, files: [cli.FileOrDash]) -> Text {
     fail Failure { problem: :unreadable_input, message: "{e}" }
   }
 
-  counts = store.save(folder, batch) catch e {
+  counts = store.save(store_path, batch) catch e {
     fail Failure { problem: :store_failed, message: "the upload isn't confirmed: {e}" }
   }
 
@@ -176,24 +176,24 @@ fn as_typed(options: Withdrawal) -> Withdrawal {
 // One that isn't UTF-8 is left as it is, to be reported as unknown.
 fn query_name(argument: Str) -> Text { unescape(argument) else Text(argument) }
 
-fn withdraw(folder: Path, withdrawal: Withdrawal) -> Text {
+fn withdraw(store_path: Path, withdrawal: Withdrawal) -> Text {
   claim if succeeds {
-    any store.withdraw(from, saved) returned _ { from == folder and saved == withdrawal }
+    any store.withdraw(from, saved) returned _ { from == store_path and saved == withdrawal }
   }
 
-  changed = store.withdraw(folder, withdrawal) catch e {
+  changed = store.withdraw(store_path, withdrawal) catch e {
     fail Failure { problem: :store_failed, message: "the withdrawal isn't confirmed: {e}" }
   }
 
   "confirmed withdrawal, {points_text(changed)} changed\n"
 }
 
-fn restore(folder: Path, withdrawal: Withdrawal) -> Text {
+fn restore(store_path: Path, withdrawal: Withdrawal) -> Text {
   claim if succeeds {
-    any store.restore(from, lifted) returned some(_) { from == folder and lifted == withdrawal }
+    any store.restore(from, lifted) returned some(_) { from == store_path and lifted == withdrawal }
   }
 
-  outcome = store.restore(folder, withdrawal) catch e {
+  outcome = store.restore(store_path, withdrawal) catch e {
     fail Failure { problem: :store_failed, message: "the restore isn't confirmed: {e}" }
   }
 
@@ -201,17 +201,17 @@ fn restore(folder: Path, withdrawal: Withdrawal) -> Text {
   "confirmed restore, {points_text(changed)} changed\n"
 }
 
-fn query(folder: Path, satellite: Text?, points: [Text]) -> Text {
+fn query(store_path: Path, satellite: Text?, points: [Text]) -> Text {
   // The answer is made from the stored table, and has just the points that were asked for.
   claim if succeeds { report.format returned result }
   claim before report.format(shown, rows) {
-    (any store.load(from) returned stored { from == folder and identical(stored, shown) })
+    (any store.load(from) returned stored { from == store_path and identical(stored, shown) })
       and every id: PointId {
         rows.has(id) == (shown.has_value(id) and report.is_asked_for(id, satellite, points))
       }
   }
 
-  known = store.load(folder) catch e {
+  known = store.load(store_path) catch e {
     fail Failure { problem: :store_failed, message: "can't read the store: {e}" }
   }
 
@@ -222,8 +222,8 @@ fn query(folder: Path, satellite: Text?, points: [Text]) -> Text {
   report.format(known, ids)
 }
 
-fn list_withdrawals(folder: Path) -> Text {
-  in_force = store.load_withdrawals(folder) catch e {
+fn list_withdrawals(store_path: Path) -> Text {
+  in_force = store.load_withdrawals(store_path) catch e {
     fail Failure { problem: :store_failed, message: "can't read the store: {e}" }
   }
 
@@ -244,14 +244,17 @@ fn run(options: Options) {
       and (if options.command is :restore(_) { restore returned _ })
   }
 
-  folder = options.store.path()
+  store_path = options.store.path()
   output = match options.command {
-    :upload(files) => upload(folder, files)
-    :latest(satellite, points) =>
-      query(folder, satellite.map(name => query_name(name)), points.map(name => query_name(name)))
-    :withdraw(selection) => withdraw(folder, as_typed(selection))
-    :restore(selection) => restore(folder, as_typed(selection))
-    :withdrawals => list_withdrawals(folder)
+    :upload(files) => upload(store_path, files)
+    :latest(satellite, points) => query(
+      store_path,
+      satellite.map(name => query_name(name)),
+      points.map(name => query_name(name)),
+    )
+    :withdraw(selection) => withdraw(store_path, as_typed(selection))
+    :restore(selection) => restore(store_path, as_typed(selection))
+    :withdrawals => list_withdrawals(store_path)
   }
 
   io.write_stdout(output) catch e {

@@ -71,7 +71,7 @@ pub fn decode(text: [u8]) -> Frame fails InvalidFrame {
     }
   }
 
-  claim if succeeds { result.has_typable_names() }
+  claim if succeeds { result.has_allowed_names() }
   claim if fails {
     every json.decode_strict<Line>(_, _, _) returned parsed { parsed.points is none }
   }

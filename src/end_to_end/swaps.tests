@@ -25,16 +25,16 @@ fn copy_store(from: Str, to: Str) {
 }
 
 // What a store shows, and what its kept frames give when the table is made again from them.
-fn contents_of(folder: Str) -> List<(Int, Text)> {
+fn contents_of(store: Str) -> List<(Int, Text)> {
   ["latest", "withdrawals", "withdraw --station nobody", "latest"].map(command => {
-    answer = run_command("-s {folder} {command}")
+    answer = run_command("-s {store} {command}")
     (answer.exit_code, answer.stdout)
   })
 }
 
 // Returns the store's contents as they are, and as the command would leave them.
-fn before_and_after(folder: Str, command: Str) -> (List<(Int, Text)>, List<(Int, Text)>) {
-  for name in ["before", "after"] { copy_store(folder, name) }
+fn before_and_after(store: Str, command: Str) -> (List<(Int, Text)>, List<(Int, Text)>) {
+  for name in ["before", "after"] { copy_store(store, name) }
   expect run_command("-s after {command}").exit_code == 0
   (contents_of("before"), contents_of("after"))
 }
@@ -42,23 +42,23 @@ fn before_and_after(folder: Str, command: Str) -> (List<(Int, Text)>, List<(Int,
 // The command is given `current`, which leads to the store `a` until it's swapped for `b`.
 type Swap = by_renames | by_link
 
-fn Swap.put_in(self, folder: Str) {
+fn Swap.put_in(self, store: Str) {
   match self {
-    :by_renames => io.rename("./{folder}", "current", durable: false)
-    :by_link => file_details.make_symlink(if folder == "a" { "a" } else { "b" }, "current")
+    :by_renames => io.rename("./{store}", "current", durable: false)
+    :by_link => file_details.make_symlink(if store == "a" { "a" } else { "b" }, "current")
   }
 }
 
-fn Swap.take_out(self, folder: Str) {
+fn Swap.take_out(self, store: Str) {
   match self {
-    :by_renames => io.rename("current", "./{folder}", durable: false)
+    :by_renames => io.rename("current", "./{store}", durable: false)
     :by_link => io.remove("current", durable: false)
   }
 }
 
-fn Swap.replace(self, folder: Str, by: Str) {
+fn Swap.replace(self, store: Str, by: Str) {
   on_host(() => {
-    @take_out(folder)
+    @take_out(store)
     @put_in(by)
   })
 }

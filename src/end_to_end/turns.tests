@@ -12,7 +12,7 @@ table Concurrent | arguments: Str {
   query          | "-s store latest"
 }
 
-// Takes an upload's turn if that's free, and leaves the log unreadable until the turn ends.
+// Takes a change's turn if that's free, and leaves the log unreadable until the turn ends.
 fn spoil_log_for_a_turn() {
   _turn = io.lock("store/", wait: 0s) catch io.Error { reason: :busy, .. } { return }
   log = io.open_to_write("store/telemetry.0")
@@ -71,7 +71,7 @@ test "queries run side by side, but don't overtake a change that's waiting" with
   })
 }
 
-test "a query never looks at the log during an upload's turn, wherever that begins" with scenarios {
+test "a query never looks at the log during a change's turn, wherever that begins" with scenarios {
   with_tool(() => {
     _ = send(frame(1, 1, `"volts":7.0`))
     var operation = 1

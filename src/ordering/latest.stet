@@ -14,14 +14,14 @@ pub data Frame {
   values: Map<Name, Text?>,  // A value of none clears its point.
 }
 
-// Whether an operator can give this name to a command. An argument can't hold a NUL.
-spec fn can_be_typed(name: Name) -> Bool { name.size <= 200 and not name.bytes.has(0) }
+// The rule that `NewName` enforces, written again for claims so that one slip can't change both.
+spec fn is_allowed_name(name: Name) -> Bool { name.size <= 200 and not name.bytes.has(0) }
 
-// Every new frame has to, but those that an older version saved may not.
-pub spec fn Frame.has_typable_names(self) -> Bool {
-  can_be_typed(@satellite)
-    and can_be_typed(@station)
-    and every point, _ in @values { can_be_typed(point) }
+// This is true of every new frame, but may not be of one that an older version saved.
+pub spec fn Frame.has_allowed_names(self) -> Bool {
+  is_allowed_name(@satellite)
+    and is_allowed_name(@station)
+    and every point, _ in @values { is_allowed_name(point) }
 }
 
 // What this frame says about a point, if it carries that point.

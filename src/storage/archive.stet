@@ -14,11 +14,13 @@ internal data Extent { size: Size = 0, checksum: u32 = 0 }
 
 const file_name = "telemetry.frames"
 
-fn path(folder: Path) -> Path { "{folder}/{file_name}" }
+fn path(store_path: Path) -> Path { "{store_path}/{file_name}" }
 
-internal fn size_on_disk(folder: Path) -> Size { io.stat(path(folder))?.size else 0 }
+internal fn size_on_disk(store_path: Path) -> Size { io.stat(path(store_path))?.size else 0 }
 
-internal fn has_leftovers(folder: Path, kept: Extent) -> Bool { size_on_disk(folder) > kept.size }
+internal fn has_leftovers(store_path: Path, kept: Extent) -> Bool {
+  size_on_disk(store_path) > kept.size
+}
 
 fn damage() -> error.Error {
   error.failed(
@@ -28,8 +30,8 @@ fn damage() -> error.Error {
   )
 }
 
-fn fail_if_short(folder: Path, kept: Extent) {
-  if size_on_disk(folder) < kept.size { fail damage() }
+fn fail_if_short(store_path: Path, kept: Extent) {
+  if size_on_disk(store_path) < kept.size { fail damage() }
 }
 
 // Makes an empty file that the same users may access as `like`.
@@ -40,38 +42,42 @@ internal fn create(folder: io.Folder, like: Str) {
 }
 
 // Writes the frames after those that are `kept`, and returns the extent of them all.
-internal fn append(folder: Path, kept: Extent, batch: Batch) -> Extent {
+internal fn append(store_path: Path, kept: Extent, batch: Batch) -> Extent {
   claim if succeeds and batch.size() > 0 { file_changes.Writer.sync returned _ }
   claim before file_changes.Writer.add(_, _) { file_changes.Writer.sync never called }
 
   // No frame that's already kept is written over.
   claim before file_changes.write_from(_, at, _) { at == kept.size }
 
-  fail_if_short(folder, kept)
+  fail_if_short(store_path, kept)
   if batch.size() == 0 { return kept }
 
   var extent = kept
-  file_changes.write_from(io.open_to_write(path(folder), create: false), kept.size, (edit out) => {
-    for encoded in batch.encoded {
-      header = u64(encoded.size).le_bytes()
-      out.add(header)
-      out.add(encoded)
-      extent.checksum = crc.crc32c(crc.crc32c(extent.checksum, header), encoded)
-    }
+  file_changes.write_from(
+    io.open_to_write(path(store_path), create: false),
+    kept.size,
+    (edit out) => {
+      for encoded in batch.encoded {
+        header = u64(encoded.size).le_bytes()
+        out.add(header)
+        out.add(encoded)
+        extent.checksum = crc.crc32c(crc.crc32c(extent.checksum, header), encoded)
+      }
 
-    extent.size = out.position()
-    out.sync()
-  })
+      extent.size = out.position()
+      out.sync()
+    },
+  )
 
   extent
 }
 
 // Gives back the room of whatever follows the frames that are `kept`.
-internal fn cut(folder: Path, kept: Extent) {
+internal fn cut(store_path: Path, kept: Extent) {
   claim before io.File.resize(_, size) { size == kept.size }
 
-  if not has_leftovers(folder, kept) { return }
-  file = io.open_to_write(path(folder), create: false)
+  if not has_leftovers(store_path, kept) { return }
+  file = io.open_to_write(path(store_path), create: false)
   file.resize(kept.size)
   file.sync()
 }
@@ -80,18 +86,18 @@ internal fn cut(folder: Path, kept: Extent) {
 internal type Reader { input: io.Reader? }
 
 // This reads the whole file once to check it, so no damaged size or frame is ever used.
-internal fn open(folder: Path, kept: Extent) -> Reader {
+internal fn open(store_path: Path, kept: Extent) -> Reader {
   // With no frames kept, a command that was cut off in `create` may have left no file.
   if kept.size == 0 { return Reader { input: none } }
 
-  fail_if_short(folder, kept)
-  file = io.open(path(folder))
+  fail_if_short(store_path, kept)
+  file = io.open(path(store_path))
   if not has_checksum(file, kept) { fail damage() }
   Reader { input: file.into_reader(max_bytes: kept.size) }
 }
 
-internal fn is_intact(folder: Path, kept: Extent) -> Bool {
-  has_checksum(io.open(path(folder)), kept)
+internal fn is_intact(store_path: Path, kept: Extent) -> Bool {
+  has_checksum(io.open(path(store_path)), kept)
 }
 
 fn has_checksum(file: io.File, kept: Extent) -> Bool {

@@ -19,32 +19,32 @@ import ./turns
 
 const log_name = "telemetry"
 
-fn log_file(folder: Path, number: Int) -> Path { "{folder}/{log_name}.{number}" }
+fn log_file(store_path: Path, number: Int) -> Path { "{store_path}/{log_name}.{number}" }
 
 // The log notes its length here when it's closed.
-fn note_file(folder: Path) -> Path { "{folder}/{log_name}.end" }
+fn note_file(store_path: Path) -> Path { "{store_path}/{log_name}.end" }
 
 // While neither file is longer than this, the log takes itself for a new one and ignores its note.
-// No file that holds an upload is so short.
+// No file that holds a record is so short.
 const max_new_file_bytes = 16
 
 // Returns whether the log has been begun, and fails if it has been lost since. The log itself would
 // take a missing file, or two very short ones, for a start that was cut off, and make them again.
-fn is_log_begun(folder: Path) -> Bool {
-  sizes = [0, 1].map(number => io.stat(log_file(folder, number))?.size)
+fn is_log_begun(store_path: Path) -> Bool {
+  sizes = [0, 1].map(number => io.stat(log_file(store_path, number))?.size)
   longest = max(sizes[0] else 0, sizes[1] else 0)
   is_begun = longest > 0
 
   // Both files are made before either is written to. Frames are kept, and the log's length is
   // noted, after that.
   is_lost = (is_begun and sizes.has(none))
-    or (not is_begun and archive.size_on_disk(folder) > 0)
-    or (longest <= max_new_file_bytes and io.stat(note_file(folder)) is not none)
+    or (not is_begun and archive.size_on_disk(store_path) > 0)
+    or (longest <= max_new_file_bytes and io.stat(note_file(store_path)) is not none)
   if is_lost {
     fail error.failed("the log is damaged: a file is missing or cut short", :damaged, :store)
   }
 
-  if is_older_than_note(folder) {
+  if is_older_than_note(store_path) {
     fail error.failed(
       "the log is damaged: it lacks uploads that telemetry.end records",
       :damaged,
@@ -56,20 +56,20 @@ fn is_log_begun(folder: Path) -> Bool {
 }
 
 // Whether the note was written after a checkpoint that neither file has.
-fn is_older_than_note(folder: Path) -> Bool {
-  noted = generations.of_note(note_file(folder)) else return false
-  [0, 1].all(number => generations.of_log_file(log_file(folder, number)) < noted)
+fn is_older_than_note(store_path: Path) -> Bool {
+  noted = generations.of_note(note_file(store_path)) else return false
+  [0, 1].all(number => generations.of_log_file(log_file(store_path, number)) < noted)
 }
 
 type OpenLog { writer: wal.Writer, peak: Peak }
 
 // Replays the log into `state`, and makes the log if there's none.
-fn open_log(folder: Path, edit state: State) -> OpenLog {
-  claim before wal.open_existing(_, _, _) { is_log_begun(folder) returned _ }
+fn open_log(store_path: Path, edit state: State) -> OpenLog {
+  claim before wal.open_existing(_, _, _) { is_log_begun(store_path) returned _ }
 
-  _ = is_log_begun(folder)
+  _ = is_log_begun(store_path)
   var peak = Peak.new()
-  writer = wal.open_existing(folder, log_name, record => {
+  writer = wal.open_existing(store_path, log_name, record => {
     is_applied = records.replay(edit state, record)
     peak.note(record, state)
     is_applied
@@ -78,39 +78,39 @@ fn open_log(folder: Path, edit state: State) -> OpenLog {
   OpenLog { writer, peak }
 }
 
-fn sync_log(folder: Path) {
-  for number in 0..=1 { io.sync(log_file(folder, number)) }
+fn sync_log(store_path: Path) {
+  for number in 0..=1 { io.sync(log_file(store_path, number)) }
 }
 
-spec fn is_log_synced(folder: Path) -> Bool {
+spec fn is_log_synced(store_path: Path) -> Bool {
   every number in 0..=1 {
-    any io.sync(path) returned _ { path == log_file(folder, number) }
+    any io.sync(path) returned _ { path == log_file(store_path, number) }
   }
 }
 
 // Frees the room of the frames that a failed upload left after those that the log counts.
-fn cut_leftovers(folder: Path, counted: Extent) {
+fn cut_leftovers(store_path: Path, counted: Extent) {
   // A power loss mustn't bring back a record that counts them.
   claim before archive.cut(from, kept) {
-    from == folder and kept == counted and is_log_synced(folder)
+    from == store_path and kept == counted and is_log_synced(store_path)
   }
 
-  sync_log(folder)
-  archive.cut(folder, counted)
+  sync_log(store_path)
+  archive.cut(store_path, counted)
 }
 
 // Frees any room that an earlier command left taken, and returns the log to go on with. A command
 // that damaged frames would refuse has to change nothing, so it passes `spares_damage`.
-fn make_room(folder: Path, take log: OpenLog, counted: Extent, spares_damage: Bool) -> OpenLog {
-  claim before archive.cut(_, kept) { kept == counted and is_log_synced(folder) }
+fn make_room(store_path: Path, take log: OpenLog, counted: Extent, spares_damage: Bool) -> OpenLog {
+  claim before archive.cut(_, kept) { kept == counted and is_log_synced(store_path) }
 
-  if not archive.has_leftovers(folder, counted) { return log }
-  if spares_damage and not archive.is_intact(folder, counted) { return log }
+  if not archive.has_leftovers(store_path, counted) { return log }
+  if spares_damage and not archive.is_intact(store_path, counted) { return log }
 
   // After a crash the log copies itself as it's opened, and takes no record if that found no room.
   _ = take log.writer
-  cut_leftovers(folder, counted)
-  OpenLog { writer: wal.open_existing(folder, log_name, _ => true), peak: log.peak }
+  cut_leftovers(store_path, counted)
+  OpenLog { writer: wal.open_existing(store_path, log_name, _ => true), peak: log.peak }
 }
 
 // Adds the batch to the kept frames, and returns their extent for the log to record. Call
@@ -127,19 +127,19 @@ fn keep(turn: HeldFolder, state: State, batch: Batch) -> Extent {
   claim before archive.create(_, _) { state.kept.size == 0 }
   claim before archive.cut(_, kept) { kept == state.kept }
 
-  folder = turn.path
+  store_path = turn.path
   {
     // If there are readings but no frames, an older version made the store.
     var kept = state.kept
     if kept.size == 0 {
       archive.create(turn.folder, like: "{log_name}.0")
-      kept = archive.append(folder, kept, Batch.of_readings(state.latest))
+      kept = archive.append(store_path, kept, Batch.of_readings(state.latest))
     }
 
-    archive.append(folder, kept, batch)
+    archive.append(store_path, kept, batch)
   } catch e {
     // No record has counted these frames, so they can go even if the log can't be synced.
-    archive.cut(folder, state.kept) catch _ {}
+    archive.cut(store_path, state.kept) catch _ {}
     fail e
   }
 }
@@ -173,7 +173,7 @@ pub data Saved { updated: Size, withdrawn: Size }
 // Keeps the frames, and saves their readings that supersede the stored ones. One record covers all
 // that, so a crash keeps all of it or none. It makes the store if there's none.
 // A checkpoint replaces the log once that has grown by `checkpoint_bytes`.
-pub fn save(folder: Path, batch: Batch, checkpoint_bytes: Size = 4 << 20) -> Saved {
+pub fn save(store_path: Path, batch: Batch, checkpoint_bytes: Size = 4 << 20) -> Saved {
   claim if succeeds { commit returned _ }
   claim commit.calls.size <= 1 and wal.write.calls.size <= 1
 
@@ -212,14 +212,14 @@ pub fn save(folder: Path, batch: Batch, checkpoint_bytes: Size = 4 << 20) -> Sav
     }
   }
 
-  io.make_folders(folder)
-  turn = turns.wait_to_write(folder)
+  io.make_folders(store_path)
+  turn = turns.wait_to_write(store_path)
 
   // allow(bypassed-provider): the other file ports are only used through `turn.folder`.
   with Disk, FileInfo = turn {
     var state = State.new()
-    var log = open_log(folder, edit state)
-    log = make_room(folder, log, state.kept, spares_damage: false)
+    var log = open_log(store_path, edit state)
+    log = make_room(store_path, log, state.kept, spares_damage: false)
     log.writer.set_checkpoint_size(checkpoint_bytes)
     if batch.size() == 0 {
       commit(turn, log, none, state)
@@ -237,7 +237,7 @@ pub fn save(folder: Path, batch: Batch, checkpoint_bytes: Size = 4 << 20) -> Sav
 }
 
 // Sets aside the frames that match, and returns how many points changed.
-pub fn withdraw(folder: Path, withdrawal: Withdrawal) -> Size {
+pub fn withdraw(store_path: Path, withdrawal: Withdrawal) -> Size {
   claim if succeeds { commit returned _ }
   claim commit.calls.size <= 1 and wal.write.calls.size <= 1 and open_log.calls.size <= 1
   claim before open_log(_, into) { into == State.new() and turns.wait_to_write returned _ }
@@ -261,7 +261,7 @@ pub fn withdraw(folder: Path, withdrawal: Withdrawal) -> Size {
             after.kept == stored.kept
           })
           and any apply_kept_frames(from, kept, _, _) returned frames {
-            from == folder
+            from == store_path
               and kept == after.kept
               and is_best_of(after.latest, Latest.new(), frames, after.withdrawals)
           }
@@ -269,13 +269,13 @@ pub fn withdraw(folder: Path, withdrawal: Withdrawal) -> Size {
     }
   }
 
-  turn = wait_to_change(folder)
+  turn = wait_to_change(store_path)
 
   // allow(bypassed-provider): the other file ports are only used through `turn.folder`.
   with Disk, FileInfo = turn {
     var state = State.new()
-    var log = open_log(folder, edit state)
-    log = make_room(folder, log, state.kept, spares_damage: true)
+    var log = open_log(store_path, edit state)
+    log = make_room(store_path, log, state.kept, spares_damage: true)
     if state.withdrawals.has(withdrawal) {
       commit(turn, log, none, state)
       return 0
@@ -285,14 +285,14 @@ pub fn withdraw(folder: Path, withdrawal: Withdrawal) -> Size {
     if state.kept.size == 0 { state.kept = keep(turn, state, Batch.new()) }
     state.withdrawals.push(withdrawal)
     before = replace(edit state.latest, Latest.new())
-    _ = apply_kept_frames(folder, state.kept, state.withdrawals, edit state.latest)
+    _ = apply_kept_frames(store_path, state.kept, state.withdrawals, edit state.latest)
     commit(turn, log, records.encode_snapshot(state), state)
     before.count_changes(state.latest)
   }
 }
 
 // Lifts the withdrawal, and returns how many points changed. Returns none if it isn't in force.
-pub fn restore(folder: Path, withdrawal: Withdrawal) -> Size? {
+pub fn restore(store_path: Path, withdrawal: Withdrawal) -> Size? {
   claim if succeeds { commit returned _ }
   claim commit.calls.size <= 1 and wal.write.calls.size <= 1 and open_log.calls.size <= 1
   claim before open_log(_, into) { into == State.new() and turns.wait_to_write returned _ }
@@ -325,16 +325,16 @@ pub fn restore(folder: Path, withdrawal: Withdrawal) -> Size? {
   }
 
   claim before apply_kept_frames(from, kept, _, _) {
-    from == folder and any open_log(_, stored) returned _ { kept == stored.kept }
+    from == store_path and any open_log(_, stored) returned _ { kept == stored.kept }
   }
 
-  turn = wait_to_change(folder)
+  turn = wait_to_change(store_path)
 
   // allow(bypassed-provider): the other file ports are only used through `turn.folder`.
   with Disk, FileInfo = turn {
     var state = State.new()
-    var log = open_log(folder, edit state)
-    log = make_room(folder, log, state.kept, spares_damage: true)
+    var log = open_log(store_path, edit state)
+    log = make_room(store_path, log, state.kept, spares_damage: true)
     if not state.withdrawals.has(withdrawal) {
       // A restore that was killed may have lifted it, and a power loss mustn't undo that now.
       commit(turn, log, none, state)
@@ -344,27 +344,27 @@ pub fn restore(folder: Path, withdrawal: Withdrawal) -> Size? {
     // The frames are applied on top of the stored table, so no point can go back.
     state.withdrawals.retain(other => other != withdrawal)
     before = copy state.latest
-    _ = apply_kept_frames(folder, state.kept, state.withdrawals, edit state.latest)
+    _ = apply_kept_frames(store_path, state.kept, state.withdrawals, edit state.latest)
     commit(turn, log, records.encode_snapshot(state), state)
     before.count_changes(state.latest)
   }
 }
 
-// Takes an upload's turn, but fails without making anything if there's no store.
-fn wait_to_change(folder: Path) -> HeldFolder {
+// Takes a change's turn, but fails without making anything if there's no store.
+fn wait_to_change(store_path: Path) -> HeldFolder {
   // The turn would make the gate, so without one, look first as a query does.
-  if not turns.has_gate(folder) {
-    _look = turns.wait_to_read(folder)
-    fail_if_no_log(folder)
+  if not turns.has_gate(store_path) {
+    _look = turns.wait_to_read(store_path)
+    fail_if_no_log(store_path)
   }
 
-  turn = turns.wait_to_write(folder)
-  fail_if_no_log(folder)
+  turn = turns.wait_to_write(store_path)
+  fail_if_no_log(store_path)
   turn
 }
 
-fn fail_if_no_log(folder: Path) {
-  if not is_log_begun(folder) {
+fn fail_if_no_log(store_path: Path) {
+  if not is_log_begun(store_path) {
     fail error.failed("no upload has made its log", :missing, :store)
   }
 }
@@ -372,12 +372,12 @@ fn fail_if_no_log(folder: Path) {
 // Applies each kept frame that isn't set aside. The result, for proofs, is every frame that it
 // read.
 fn apply_kept_frames(
-  folder: Path,
+  store_path: Path,
   kept: Extent,
   in_force: [Withdrawal],
   edit table: Latest,
 ) -> ProofOnly<List<Frame>> {
-  claim before archive.open(from, extent) { from == folder and extent == kept }
+  claim before archive.open(from, extent) { from == store_path and extent == kept }
   claim if succeeds {
     last archive.Reader.next_frame returned none and archive.Reader.next_frame never failed
   }
@@ -385,7 +385,7 @@ fn apply_kept_frames(
   claim if succeeds { has_just_the_frames_read(result) }
   claim if succeeds { is_best_of(table, old table, result, in_force) }
 
-  var reader = archive.open(folder, kept), frames: ProofOnly<List<Frame>> = proof_only([])
+  var reader = archive.open(store_path, kept), frames: ProofOnly<List<Frame>> = proof_only([])
   while reader.next_frame() is some(frame) {
     invariant is_best_of(table, old table, frames, in_force)
 
@@ -431,7 +431,7 @@ fn commit(turn: HeldFolder, take log: OpenLog, record: [u8]?, state: State) {
     has_shrunk = log.peak.is_far_above(state)
 
     // A BlockingLog would be shorter, but it's never closed. Closing notes the log's length,
-    // without which damage to the last confirmed upload would pass for a torn write, and be
+    // without which damage to the last confirmed change would pass for a torn write, and be
     // dropped.
     with wal.Wal = edit log.writer {
       if record is some(encoded) { _ = wal.write(encoded) }
@@ -452,7 +452,7 @@ fn sync_and_checkpoint(has_shrunk: Bool) -> Bool {
   if not wal.wait_synced(wal.last_seq()) { return false }
 
   // The writer would abandon a checkpoint when it's canceled, so wait for one. If that fails, the
-  // upload is still safe in the log, and a later one tries again.
+  // change is still safe in the log, and a later one tries again.
   if has_shrunk or wal.is_checkpoint_due() { _ = wal.checkpoint_now() }
   true
 }
@@ -468,36 +468,36 @@ fn run_writer(state: State) {
 }
 
 // Returns the stored table.
-pub fn load(folder: Path) -> Latest {
+pub fn load(store_path: Path) -> Latest {
   claim if succeeds {
-    any read_state(from) returned state { from == folder and identical(state.latest, result) }
+    any read_state(from) returned state { from == store_path and identical(state.latest, result) }
   }
 
-  read_state(folder).latest
+  read_state(store_path).latest
 }
 
 // Returns the withdrawals that are in force.
-pub fn load_withdrawals(folder: Path) -> List<Withdrawal> { read_state(folder).withdrawals }
+pub fn load_withdrawals(store_path: Path) -> List<Withdrawal> { read_state(store_path).withdrawals }
 
 // This only needs permission to read.
-fn read_state(folder: Path) -> State {
+fn read_state(store_path: Path) -> State {
   // Either file may be the one in use, so both are synced before anything is read.
-  claim before wal.read(_, _, _) { is_log_synced(folder) }
+  claim before wal.read(_, _, _) { is_log_synced(store_path) }
 
   // A store with no log is never shown as an empty table.
-  claim if succeeds { is_log_begun(folder) returned true }
+  claim if succeeds { is_log_begun(store_path) returned true }
 
-  _turn = turns.wait_to_read(folder)
-  fail_if_no_log(folder)
+  _turn = turns.wait_to_read(store_path)
+  fail_if_no_log(store_path)
 
   // An upload that was killed may have left a record that isn't on the disk yet. Without this, an
   // operator could be shown a value, and then an older one after a power loss.
-  sync_log(folder)
-  replay_log(folder)
+  sync_log(store_path)
+  replay_log(store_path)
 }
 
-fn replay_log(folder: Path) -> State {
+fn replay_log(store_path: Path) -> State {
   var state = State.new()
-  wal.read(folder, log_name, record => records.replay(edit state, record))
+  wal.read(store_path, log_name, record => records.replay(edit state, record))
   state
 }

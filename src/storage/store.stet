@@ -12,62 +12,20 @@ import server/wal
 import ./archive { Extent }
 import ./batches { Batch }
 import ./footprint { Peak }
-import ./generations
 import ./held_folder { HeldFolder }
+import ./log_files { log_name }
 import ./records { State }
 import ./turns
-
-const log_name = "telemetry"
-
-fn log_file(store_path: Path, number: Int) -> Path { "{store_path}/{log_name}.{number}" }
-
-// The log notes its length here when it's closed.
-fn note_file(store_path: Path) -> Path { "{store_path}/{log_name}.end" }
-
-// While neither file is longer than this, the log takes itself for a new one and ignores its note.
-// No file that holds a record is so short.
-const max_new_file_bytes = 16
-
-// Returns whether the log has been begun, and fails if it has been lost since. The log itself would
-// take a missing file, or two very short ones, for a start that was cut off, and make them again.
-fn is_log_begun(store_path: Path) -> Bool {
-  sizes = [0, 1].map(number => io.stat(log_file(store_path, number))?.size)
-  longest = max(sizes[0] else 0, sizes[1] else 0)
-  is_begun = longest > 0
-
-  // Both files are made before either is written to. Frames are kept, and the log's length is
-  // noted, after that.
-  is_lost = (is_begun and sizes.has(none))
-    or (not is_begun and archive.size_on_disk(store_path) > 0)
-    or (longest <= max_new_file_bytes and io.stat(note_file(store_path)) is not none)
-  if is_lost {
-    fail error.failed("the log is damaged: a file is missing or cut short", :damaged, :store)
-  }
-
-  if is_older_than_note(store_path) {
-    fail error.failed(
-      "the log is damaged: it lacks uploads that telemetry.end records",
-      :damaged,
-      :store,
-    )
-  }
-
-  is_begun
-}
-
-// Whether the note was written after a checkpoint that neither file has.
-fn is_older_than_note(store_path: Path) -> Bool {
-  noted = generations.of_note(note_file(store_path)) else return false
-  [0, 1].all(number => generations.of_log_file(log_file(store_path, number)) < noted)
-}
 
 type OpenLog { writer: wal.Writer, peak: Peak }
 
 // Replays the log into `state`, and makes the log if there's none.
 fn open_log(store_path: Path, edit state: State) -> OpenLog {
-  claim before wal.open_existing(_, _, _) { is_log_begun(store_path) returned _ }
+  claim before wal.open_existing(_, _, _) {
+    log_files.condition(store_path) returned :not_begun | :begun
+  }
 
-  _ = is_log_begun(store_path)
+  log_files.condition(store_path).fail_if_damaged()
   var peak = Peak.new()
   writer = wal.open_existing(store_path, log_name, record => {
     is_applied = records.replay(edit state, record)
@@ -78,31 +36,21 @@ fn open_log(store_path: Path, edit state: State) -> OpenLog {
   OpenLog { writer, peak }
 }
 
-fn sync_log(store_path: Path) {
-  for number in 0..=1 { io.sync(log_file(store_path, number)) }
-}
-
-spec fn is_log_synced(store_path: Path) -> Bool {
-  every number in 0..=1 {
-    any io.sync(path) returned _ { path == log_file(store_path, number) }
-  }
-}
-
 // Frees the room of the frames that a failed upload left after those that the log counts.
 fn cut_leftovers(store_path: Path, counted: Extent) {
   // A power loss mustn't bring back a record that counts them.
   claim before archive.cut(from, kept) {
-    from == store_path and kept == counted and is_log_synced(store_path)
+    from == store_path and kept == counted and log_files.are_synced(store_path)
   }
 
-  sync_log(store_path)
+  log_files.sync(store_path)
   archive.cut(store_path, counted)
 }
 
 // Frees any room that an earlier command left taken, and returns the log to go on with. A command
 // that damaged frames would refuse has to change nothing, so it passes `spares_damage`.
 fn make_room(store_path: Path, take log: OpenLog, counted: Extent, spares_damage: Bool) -> OpenLog {
-  claim before archive.cut(_, kept) { kept == counted and is_log_synced(store_path) }
+  claim before archive.cut(_, kept) { kept == counted and log_files.are_synced(store_path) }
 
   if not archive.has_leftovers(store_path, counted) { return log }
   if spares_damage and not archive.is_intact(store_path, counted) { return log }
@@ -355,18 +303,12 @@ fn wait_to_change(store_path: Path) -> HeldFolder {
   // The turn would make the gate, so without one, look first as a query does.
   if not turns.has_gate(store_path) {
     _look = turns.wait_to_read(store_path)
-    fail_if_no_log(store_path)
+    log_files.condition(store_path).fail_if_damaged_or_missing()
   }
 
   turn = turns.wait_to_write(store_path)
-  fail_if_no_log(store_path)
+  log_files.condition(store_path).fail_if_damaged_or_missing()
   turn
-}
-
-fn fail_if_no_log(store_path: Path) {
-  if not is_log_begun(store_path) {
-    fail error.failed("no upload has made its log", :missing, :store)
-  }
 }
 
 // Applies each kept frame that isn't set aside. The result, for proofs, is every frame that it
@@ -422,7 +364,9 @@ fn commit(turn: HeldFolder, take log: OpenLog, record: [u8]?, state: State) {
 
   // After a failure, it only cuts off frames that the log then doesn't count.
   claim before archive.cut(_, kept) {
-    last replay_log returned logged and kept == logged.kept and is_log_synced(turn.path)
+    last log_files.replay returned logged
+      and kept == logged.kept
+      and log_files.are_synced(turn.path)
   }
 
   {
@@ -441,7 +385,7 @@ fn commit(turn: HeldFolder, take log: OpenLog, record: [u8]?, state: State) {
   } catch e {
     // The record may have reached the log all the same, so only the log can say what counts now.
     // If this fails too, the next change frees the room.
-    cut_leftovers(turn.path, replay_log(turn.path).kept) catch _ {}
+    cut_leftovers(turn.path, log_files.replay(turn.path).kept) catch _ {}
     fail e
   }
 }
@@ -482,22 +426,16 @@ pub fn load_withdrawals(store_path: Path) -> List<Withdrawal> { read_state(store
 // This only needs permission to read.
 fn read_state(store_path: Path) -> State {
   // Either file may be the one in use, so both are synced before anything is read.
-  claim before wal.read(_, _, _) { is_log_synced(store_path) }
+  claim before wal.read(_, _, _) { log_files.are_synced(store_path) }
 
   // A store with no log is never shown as an empty table.
-  claim if succeeds { is_log_begun(store_path) returned true }
+  claim if succeeds { log_files.condition(store_path) returned :begun }
 
   _turn = turns.wait_to_read(store_path)
-  fail_if_no_log(store_path)
+  log_files.condition(store_path).fail_if_damaged_or_missing()
 
   // An upload that was killed may have left a record that isn't on the disk yet. Without this, an
   // operator could be shown a value, and then an older one after a power loss.
-  sync_log(store_path)
-  replay_log(store_path)
-}
-
-fn replay_log(store_path: Path) -> State {
-  var state = State.new()
-  wal.read(store_path, log_name, record => records.replay(edit state, record))
-  state
+  log_files.sync(store_path)
+  log_files.replay(store_path)
 }

@@ -6,6 +6,8 @@ import server/scenarios {
   check_all_or_nothing, check_concurrent, main_host, power_loss, run_command,
 }
 import ./fixtures { on_host, unpack_older_store }
+import ./generations
+import ./log_files { log_file, note_file }
 
 fn frame(seconds: Count, point: Name, value: Text?) -> Frame {
   Frame {

@@ -7,6 +7,7 @@ import ordering/latest { Frame, PointId }
 import ordering/readings { Name }
 import ordering/withdrawals { Withdrawal }
 import storage/batches { Batch }
+import storage/queries
 import storage/store
 import ./report
 
@@ -205,13 +206,13 @@ fn query(store_path: Path, satellite: Text?, points: [Text]) -> Text {
   // The answer is made from the stored table, and has just the points that were asked for.
   claim if succeeds { report.format returned result }
   claim before report.format(shown, rows) {
-    (any store.load(from) returned stored { from == store_path and identical(stored, shown) })
+    (any queries.load(from) returned stored { from == store_path and identical(stored, shown) })
       and every id: PointId {
         rows.has(id) == (shown.has_value(id) and report.is_asked_for(id, satellite, points))
       }
   }
 
-  known = store.load(store_path) catch e {
+  known = queries.load(store_path) catch e {
     fail Failure { problem: :store_failed, message: "can't read the store: {e}" }
   }
 
@@ -223,7 +224,7 @@ fn query(store_path: Path, satellite: Text?, points: [Text]) -> Text {
 }
 
 fn list_withdrawals(store_path: Path) -> Text {
-  in_force = store.load_withdrawals(store_path) catch e {
+  in_force = queries.load_withdrawals(store_path) catch e {
     fail Failure { problem: :store_failed, message: "can't read the store: {e}" }
   }
 

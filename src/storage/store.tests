@@ -8,6 +8,7 @@ import server/scenarios {
 import ./fixtures { on_host, unpack_older_store }
 import ./generations
 import ./log_files { log_file, note_file }
+import ./queries { load }
 
 fn frame(seconds: Count, point: Name, value: Text?) -> Frame {
   Frame {

@@ -8,6 +8,7 @@ import file_changes
 import io
 import ordering/latest { Frame }
 import ./batches { Batch }
+import ./held_folder { HeldFolder }
 
 // The part of the file that counts. Whatever follows it is left from an upload that was cut off.
 internal data Extent { size: Size = 0, checksum: u32 = 0 }
@@ -35,26 +36,26 @@ fn fail_if_short(store_path: Path, kept: Extent) {
 }
 
 // Makes an empty file that the same users may access as `like`.
-internal fn create(folder: io.Folder, like: Str) {
-  folder.remove(file_name, durable: false)
-  _ = folder.create_new(file_name, replacing: like)
-  folder.sync()
+internal fn create(turn: HeldFolder, like: Str) {
+  turn.folder.remove(file_name, durable: false)
+  _ = turn.folder.create_new(file_name, replacing: like)
+  turn.folder.sync()
 }
 
 // Writes the frames after those that are `kept`, and returns the extent of them all.
-internal fn append(store_path: Path, kept: Extent, batch: Batch) -> Extent {
+internal fn append(turn: HeldFolder, kept: Extent, batch: Batch) -> Extent {
   claim if succeeds and batch.size() > 0 { file_changes.Writer.sync returned _ }
   claim before file_changes.Writer.add(_, _) { file_changes.Writer.sync never called }
 
   // No frame that's already kept is written over.
   claim before file_changes.write_from(_, at, _) { at == kept.size }
 
-  fail_if_short(store_path, kept)
+  fail_if_short(turn.path, kept)
   if batch.size() == 0 { return kept }
 
   var extent = kept
   file_changes.write_from(
-    io.open_to_write(path(store_path), create: false),
+    io.open_to_write(path(turn.path), create: false),
     kept.size,
     (edit out) => {
       for encoded in batch.encoded {
@@ -73,11 +74,11 @@ internal fn append(store_path: Path, kept: Extent, batch: Batch) -> Extent {
 }
 
 // Gives back the room of whatever follows the frames that are `kept`.
-internal fn cut(store_path: Path, kept: Extent) {
+internal fn cut(turn: HeldFolder, kept: Extent) {
   claim before io.File.resize(_, size) { size == kept.size }
 
-  if not has_leftovers(store_path, kept) { return }
-  file = io.open_to_write(path(store_path), create: false)
+  if not has_leftovers(turn.path, kept) { return }
+  file = io.open_to_write(path(turn.path), create: false)
   file.resize(kept.size)
   file.sync()
 }

@@ -3,15 +3,17 @@ import ordering/readings { OnboardTime }
 
 with Fs, Disk, FileInfo, FileControl = FakeDisk.new()
 
+fn turn() -> HeldFolder { HeldFolder.new("store", io.Folder.open_or_create("store")) }
+
 fn start() -> Extent {
-  create(io.Folder.open_or_create("store"), like: "log")
+  create(turn(), like: "log")
   Extent {}
 }
 
 fn add(kept: Extent, frames: [Frame]) -> Extent {
   var batch = Batch.new()
   for frame in frames { batch.add(frame) }
-  append("store", kept, batch)
+  append(turn(), kept, batch)
 }
 
 fn read_all(kept: Extent) -> List<Frame> {

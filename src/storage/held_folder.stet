@@ -3,6 +3,9 @@
 // server/wal can only be given a path, and opens files by it even as it closes. So a held folder
 // answers each open and stat of a path that's inside it, from the open folder. Other operations
 // still go by path, so remove, rename or save a file through `folder`.
+//
+// Each step of a change takes the held folder, as `turn`, and so does every function that writes to
+// the store's files. A helper that takes a bare `store_path` only reads or syncs them.
 import error
 import io
 import system { At, Disk, FileAccess, Fs, OpenMode }

@@ -20,14 +20,14 @@ import ./turns
 type OpenLog { writer: wal.Writer, peak: Peak }
 
 // Replays the log into `state`, and makes the log if there's none.
-fn open_log(store_path: Path, edit state: State) -> OpenLog {
+fn open_log(turn: HeldFolder, edit state: State) -> OpenLog {
   claim before wal.open_existing(_, _, _) {
-    log_files.condition(store_path) returned :not_begun | :begun
+    log_files.condition(turn.path) returned :not_begun | :begun
   }
 
-  log_files.condition(store_path).fail_if_damaged()
+  log_files.condition(turn.path).fail_if_damaged()
   var peak = Peak.new()
-  writer = wal.open_existing(store_path, log_name, record => {
+  writer = wal.open_existing(turn.path, log_name, record => {
     is_applied = records.replay(edit state, record)
     peak.note(record, state)
     is_applied
@@ -37,28 +37,28 @@ fn open_log(store_path: Path, edit state: State) -> OpenLog {
 }
 
 // Frees the room of the frames that a failed upload left after those that the log counts.
-fn cut_leftovers(store_path: Path, counted: Extent) {
+fn cut_leftovers(turn: HeldFolder, counted: Extent) {
   // A power loss mustn't bring back a record that counts them.
   claim before archive.cut(from, kept) {
-    from == store_path and kept == counted and log_files.are_synced(store_path)
+    from.path == turn.path and kept == counted and log_files.are_synced(turn.path)
   }
 
-  log_files.sync(store_path)
-  archive.cut(store_path, counted)
+  log_files.sync(turn.path)
+  archive.cut(turn, counted)
 }
 
 // Frees any room that an earlier command left taken, and returns the log to go on with. A command
 // that damaged frames would refuse has to change nothing, so it passes `spares_damage`.
-fn make_room(store_path: Path, take log: OpenLog, counted: Extent, spares_damage: Bool) -> OpenLog {
-  claim before archive.cut(_, kept) { kept == counted and log_files.are_synced(store_path) }
+fn make_room(turn: HeldFolder, take log: OpenLog, counted: Extent, spares_damage: Bool) -> OpenLog {
+  claim before archive.cut(_, kept) { kept == counted and log_files.are_synced(turn.path) }
 
-  if not archive.has_leftovers(store_path, counted) { return log }
-  if spares_damage and not archive.is_intact(store_path, counted) { return log }
+  if not archive.has_leftovers(turn.path, counted) { return log }
+  if spares_damage and not archive.is_intact(turn.path, counted) { return log }
 
   // After a crash the log copies itself as it's opened, and takes no record if that found no room.
   _ = take log.writer
-  cut_leftovers(store_path, counted)
-  OpenLog { writer: wal.open_existing(store_path, log_name, _ => true), peak: log.peak }
+  cut_leftovers(turn, counted)
+  OpenLog { writer: wal.open_existing(turn.path, log_name, _ => true), peak: log.peak }
 }
 
 // Adds the batch to the kept frames, and returns their extent for the log to record. Call
@@ -66,7 +66,7 @@ fn make_room(store_path: Path, take log: OpenLog, counted: Extent, spares_damage
 fn keep(turn: HeldFolder, state: State, batch: Batch) -> Extent {
   claim if succeeds {
     last archive.append(into, _, added) returned extent
-      and into == turn.path
+      and into.path == turn.path
       and identical(added, batch)
       and extent == result
   }
@@ -75,19 +75,18 @@ fn keep(turn: HeldFolder, state: State, batch: Batch) -> Extent {
   claim before archive.create(_, _) { state.kept.size == 0 }
   claim before archive.cut(_, kept) { kept == state.kept }
 
-  store_path = turn.path
   {
     // If there are readings but no frames, an older version made the store.
     var kept = state.kept
     if kept.size == 0 {
-      archive.create(turn.folder, like: "{log_name}.0")
-      kept = archive.append(store_path, kept, Batch.of_readings(state.latest))
+      archive.create(turn, like: "{log_name}.0")
+      kept = archive.append(turn, kept, Batch.of_readings(state.latest))
     }
 
-    archive.append(store_path, kept, batch)
+    archive.append(turn, kept, batch)
   } catch e {
     // No record has counted these frames, so they can go even if the log can't be synced.
-    archive.cut(store_path, state.kept) catch _ {}
+    archive.cut(turn, state.kept) catch _ {}
     fail e
   }
 }
@@ -166,8 +165,8 @@ pub fn save(store_path: Path, batch: Batch, checkpoint_bytes: Size = 4 << 20) ->
   // allow(bypassed-provider): the other file ports are only used through `turn.folder`.
   with Disk, FileInfo = turn {
     var state = State.new()
-    var log = open_log(store_path, edit state)
-    log = make_room(store_path, log, state.kept, spares_damage: false)
+    var log = open_log(turn, edit state)
+    log = make_room(turn, log, state.kept, spares_damage: false)
     log.writer.set_checkpoint_size(checkpoint_bytes)
     if batch.size() == 0 {
       commit(turn, log, none, state)
@@ -209,7 +208,7 @@ pub fn withdraw(store_path: Path, withdrawal: Withdrawal) -> Size {
             after.kept == stored.kept
           })
           and any apply_kept_frames(from, kept, _, _) returned frames {
-            from == store_path
+            from.path == store_path
               and kept == after.kept
               and is_best_of(after.latest, Latest.new(), frames, after.withdrawals)
           }
@@ -222,8 +221,8 @@ pub fn withdraw(store_path: Path, withdrawal: Withdrawal) -> Size {
   // allow(bypassed-provider): the other file ports are only used through `turn.folder`.
   with Disk, FileInfo = turn {
     var state = State.new()
-    var log = open_log(store_path, edit state)
-    log = make_room(store_path, log, state.kept, spares_damage: true)
+    var log = open_log(turn, edit state)
+    log = make_room(turn, log, state.kept, spares_damage: true)
     if state.withdrawals.has(withdrawal) {
       commit(turn, log, none, state)
       return 0
@@ -233,7 +232,7 @@ pub fn withdraw(store_path: Path, withdrawal: Withdrawal) -> Size {
     if state.kept.size == 0 { state.kept = keep(turn, state, Batch.new()) }
     state.withdrawals.push(withdrawal)
     before = replace(edit state.latest, Latest.new())
-    _ = apply_kept_frames(store_path, state.kept, state.withdrawals, edit state.latest)
+    _ = apply_kept_frames(turn, state.kept, state.withdrawals, edit state.latest)
     commit(turn, log, records.encode_snapshot(state), state)
     before.count_changes(state.latest)
   }
@@ -273,7 +272,7 @@ pub fn restore(store_path: Path, withdrawal: Withdrawal) -> Size? {
   }
 
   claim before apply_kept_frames(from, kept, _, _) {
-    from == store_path and any open_log(_, stored) returned _ { kept == stored.kept }
+    from.path == store_path and any open_log(_, stored) returned _ { kept == stored.kept }
   }
 
   turn = wait_to_change(store_path)
@@ -281,8 +280,8 @@ pub fn restore(store_path: Path, withdrawal: Withdrawal) -> Size? {
   // allow(bypassed-provider): the other file ports are only used through `turn.folder`.
   with Disk, FileInfo = turn {
     var state = State.new()
-    var log = open_log(store_path, edit state)
-    log = make_room(store_path, log, state.kept, spares_damage: true)
+    var log = open_log(turn, edit state)
+    log = make_room(turn, log, state.kept, spares_damage: true)
     if not state.withdrawals.has(withdrawal) {
       // A restore that was killed may have lifted it, and a power loss mustn't undo that now.
       commit(turn, log, none, state)
@@ -292,7 +291,7 @@ pub fn restore(store_path: Path, withdrawal: Withdrawal) -> Size? {
     // The frames are applied on top of the stored table, so no point can go back.
     state.withdrawals.retain(other => other != withdrawal)
     before = copy state.latest
-    _ = apply_kept_frames(store_path, state.kept, state.withdrawals, edit state.latest)
+    _ = apply_kept_frames(turn, state.kept, state.withdrawals, edit state.latest)
     commit(turn, log, records.encode_snapshot(state), state)
     before.count_changes(state.latest)
   }
@@ -314,12 +313,12 @@ fn wait_to_change(store_path: Path) -> HeldFolder {
 // Applies each kept frame that isn't set aside. The result, for proofs, is every frame that it
 // read.
 fn apply_kept_frames(
-  store_path: Path,
+  turn: HeldFolder,
   kept: Extent,
   in_force: [Withdrawal],
   edit table: Latest,
 ) -> ProofOnly<List<Frame>> {
-  claim before archive.open(from, extent) { from == store_path and extent == kept }
+  claim before archive.open(from, extent) { from == turn.path and extent == kept }
   claim if succeeds {
     last archive.Reader.next_frame returned none and archive.Reader.next_frame never failed
   }
@@ -327,7 +326,7 @@ fn apply_kept_frames(
   claim if succeeds { has_just_the_frames_read(result) }
   claim if succeeds { is_best_of(table, old table, result, in_force) }
 
-  var reader = archive.open(store_path, kept), frames: ProofOnly<List<Frame>> = proof_only([])
+  var reader = archive.open(turn.path, kept), frames: ProofOnly<List<Frame>> = proof_only([])
   while reader.next_frame() is some(frame) {
     invariant is_best_of(table, old table, frames, in_force)
 
@@ -385,7 +384,7 @@ fn commit(turn: HeldFolder, take log: OpenLog, record: [u8]?, state: State) {
   } catch e {
     // The record may have reached the log all the same, so only the log can say what counts now.
     // If this fails too, the next change frees the room.
-    cut_leftovers(turn.path, log_files.replay(turn.path).kept) catch _ {}
+    cut_leftovers(turn, log_files.replay(turn.path).kept) catch _ {}
     fail e
   }
 }

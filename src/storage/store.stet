@@ -6,16 +6,19 @@ import io
 import system { Disk }
 import tasks
 import unix { FileInfo }
-import ordering/latest { Frame, Latest, PointId, covers, never_goes_back }
-import ordering/withdrawals { Withdrawal, admit, is_best_of, is_set_aside }
+import ordering/latest { Latest, PointId, never_goes_back }
+import ordering/withdrawals { Withdrawal, is_best_of }
 import server/wal
 import ./archive { Extent }
 import ./batches { Batch }
+import ./changes { Change, Counts }
 import ./footprint { Peak }
 import ./held_folder { HeldFolder }
 import ./log_files { log_name }
 import ./records { State }
 import ./turns
+
+const default_checkpoint_bytes = 4 << 20
 
 type OpenLog { writer: wal.Writer, peak: Peak }
 
@@ -61,51 +64,6 @@ fn make_room(turn: HeldFolder, take log: OpenLog, counted: Extent, spares_damage
   OpenLog { writer: wal.open_existing(turn.path, log_name, _ => true), peak: log.peak }
 }
 
-// Adds the batch to the kept frames, and returns their extent for the log to record. Call
-// `make_room` first.
-fn keep(turn: HeldFolder, state: State, batch: Batch) -> Extent {
-  claim if succeeds {
-    last archive.append(into, _, added) returned extent
-      and into.path == turn.path
-      and identical(added, batch)
-      and extent == result
-  }
-
-  // The file is only begun again if the log counts nothing in it.
-  claim before archive.create(_, _) { state.kept.size == 0 }
-  claim before archive.cut(_, kept) { kept == state.kept }
-
-  {
-    // If there are readings but no frames, an older version made the store.
-    var kept = state.kept
-    if kept.size == 0 {
-      archive.create(turn, like: "{log_name}.0")
-      kept = archive.append(turn, kept, Batch.of_readings(state.latest))
-    }
-
-    archive.append(turn, kept, batch)
-  } catch e {
-    // No record has counted these frames, so they can go even if the log can't be synced.
-    archive.cut(turn, state.kept) catch _ {}
-    fail e
-  }
-}
-
-// Returns each point's best reading in the frames that aren't set aside, and how many are.
-fn sift(batch: Batch, in_force: [Withdrawal]) -> (Latest, Size) {
-  claim is_best_of(result.0, Latest.new(), batch.frames, in_force)
-  claim result.1 == batch.frames.count(frame => is_set_aside(frame, in_force))
-
-  var best = Latest.new(), withdrawn: Size = 0
-  for at in 0..batch.size() {
-    invariant is_best_of(best, Latest.new(), batch.frames[..at], in_force)
-
-    if not admit(edit best, batch.frame_at(at), in_force) { withdrawn += 1 }
-  }
-
-  (best, withdrawn)
-}
-
 // Whether `news` has each reading in `after` that differs from the one in `before`, and no other.
 spec fn is_news(news: Latest, before: Latest, after: Latest) -> Bool {
   every id: PointId {
@@ -114,26 +72,15 @@ spec fn is_news(news: Latest, before: Latest, after: Latest) -> Bool {
   }
 }
 
-// How many points an upload updated, and how many of its frames were set aside.
-pub data Saved { updated: Size, withdrawn: Size }
-
 // Keeps the frames, and saves their readings that supersede the stored ones. One record covers all
 // that, so a crash keeps all of it or none. It makes the store if there's none.
 // A checkpoint replaces the log once that has grown by `checkpoint_bytes`.
-pub fn save(store_path: Path, batch: Batch, checkpoint_bytes: Size = 4 << 20) -> Saved {
-  claim if succeeds { commit returned _ }
-  claim commit.calls.size <= 1 and wal.write.calls.size <= 1
-
-  // What's stored is read once, after the wait for a turn.
-  claim open_log.calls.size <= 1
-  claim before open_log(_, into) { into == State.new() and turns.wait_to_write returned _ }
-
-  // It only cuts off frames that the log doesn't count, and does that before it adds any.
-  claim before make_room(_, _, counted, _) {
-    any open_log(_, stored) returned _ { counted == stored.kept }
-  }
-
-  claim before keep(_, _, _) { make_room returned _ }
+pub fn save(
+  store_path: Path,
+  batch: Batch,
+  checkpoint_bytes: Size = default_checkpoint_bytes,
+) -> Counts {
+  claim makes_one_change(succeeds)
 
   // It adds the best readings that aren't set aside, and takes no point back.
   claim before commit(_, _, _, after) {
@@ -148,7 +95,9 @@ pub fn save(store_path: Path, batch: Batch, checkpoint_bytes: Size = 4 << 20) ->
   claim before commit(_, _, record, after) {
     any open_log(_, stored) returned _ {
       if record is some(encoded) {
-        (any keep(_, _, added) returned extent { identical(added, batch) and extent == after.kept })
+        (any changes.keep(_, _, added) returned extent {
+          identical(added, batch) and extent == after.kept
+        })
           and any news: Latest {
             records.is_upload(encoded, news, after.kept)
               and is_news(news, stored.latest, after.latest)
@@ -159,39 +108,12 @@ pub fn save(store_path: Path, batch: Batch, checkpoint_bytes: Size = 4 << 20) ->
     }
   }
 
-  io.make_folders(store_path)
-  turn = turns.wait_to_write(store_path)
-
-  // allow(bypassed-provider): the other file ports are only used through `turn.folder`.
-  with Disk, FileInfo = turn {
-    var state = State.new()
-    var log = open_log(turn, edit state)
-    log = make_room(turn, log, state.kept, spares_damage: false)
-    log.writer.set_checkpoint_size(checkpoint_bytes)
-    if batch.size() == 0 {
-      commit(turn, log, none, state)
-      return Saved { updated: 0, withdrawn: 0 }
-    }
-
-    (best, withdrawn) = sift(batch, state.withdrawals)
-    news = state.latest.news_in(best)
-    updated = state.latest.count_updates(news)
-    state.kept = keep(turn, state, batch)
-    state.latest.merge(news)
-    commit(turn, log, records.encode_upload(news, state.kept), state)
-    Saved { updated, withdrawn }
-  }
+  make_change(store_path, :upload(batch), checkpoint_bytes) else Counts {}
 }
 
 // Sets aside the frames that match, and returns how many points changed.
 pub fn withdraw(store_path: Path, withdrawal: Withdrawal) -> Size {
-  claim if succeeds { commit returned _ }
-  claim commit.calls.size <= 1 and wal.write.calls.size <= 1 and open_log.calls.size <= 1
-  claim before open_log(_, into) { into == State.new() and turns.wait_to_write returned _ }
-
-  claim before make_room(_, _, counted, _) {
-    any open_log(_, stored) returned _ { counted == stored.kept }
-  }
+  claim makes_one_change(succeeds)
 
   // A repeat changes nothing. Otherwise the table is made again, from the frames that remain.
   claim before commit(_, _, record, after) {
@@ -203,11 +125,11 @@ pub fn withdraw(store_path: Path, withdrawal: Withdrawal) -> Size {
           and records.is_snapshot(encoded, after)
           and after.withdrawals == stored.withdrawals + [withdrawal]
           and (if stored.kept.size == 0 {
-            last keep returned extent and extent == after.kept
+            last changes.keep returned extent and extent == after.kept
           } else {
             after.kept == stored.kept
           })
-          and any apply_kept_frames(from, kept, _, _) returned frames {
+          and any changes.apply_kept_frames(from, kept, _, _) returned frames {
             from.path == store_path
               and kept == after.kept
               and is_best_of(after.latest, Latest.new(), frames, after.withdrawals)
@@ -216,41 +138,16 @@ pub fn withdraw(store_path: Path, withdrawal: Withdrawal) -> Size {
     }
   }
 
-  turn = wait_to_change(store_path)
-
-  // allow(bypassed-provider): the other file ports are only used through `turn.folder`.
-  with Disk, FileInfo = turn {
-    var state = State.new()
-    var log = open_log(turn, edit state)
-    log = make_room(turn, log, state.kept, spares_damage: true)
-    if state.withdrawals.has(withdrawal) {
-      commit(turn, log, none, state)
-      return 0
-    }
-
-    // An older store's values have to become frames first.
-    if state.kept.size == 0 { state.kept = keep(turn, state, Batch.new()) }
-    state.withdrawals.push(withdrawal)
-    before = replace(edit state.latest, Latest.new())
-    _ = apply_kept_frames(turn, state.kept, state.withdrawals, edit state.latest)
-    commit(turn, log, records.encode_snapshot(state), state)
-    before.count_changes(state.latest)
-  }
+  make_change(store_path, :withdraw(withdrawal))?.updated else 0
 }
 
 // Lifts the withdrawal, and returns how many points changed. Returns none if it isn't in force.
 pub fn restore(store_path: Path, withdrawal: Withdrawal) -> Size? {
-  claim if succeeds { commit returned _ }
-  claim commit.calls.size <= 1 and wal.write.calls.size <= 1 and open_log.calls.size <= 1
-  claim before open_log(_, into) { into == State.new() and turns.wait_to_write returned _ }
+  claim makes_one_change(succeeds)
   claim if succeeds {
     any open_log(_, stored) returned _ {
       (result is none) == not stored.withdrawals.has(withdrawal)
     }
-  }
-
-  claim before make_room(_, _, counted, _) {
-    any open_log(_, stored) returned _ { counted == stored.kept }
   }
 
   // It lifts just that withdrawal, adds the best readings that remain, and takes no point back.
@@ -262,7 +159,7 @@ pub fn restore(store_path: Path, withdrawal: Withdrawal) -> Size? {
           and after.withdrawals == stored.withdrawals.filter(other => other != withdrawal)
           and after.kept == stored.kept
           and never_goes_back(stored.latest, after.latest)
-          and any apply_kept_frames(_, _, _, _) returned frames {
+          and any changes.apply_kept_frames(_, _, _, _) returned frames {
             is_best_of(after.latest, stored.latest, frames, after.withdrawals)
           }
       } else {
@@ -271,34 +168,66 @@ pub fn restore(store_path: Path, withdrawal: Withdrawal) -> Size? {
     }
   }
 
-  claim before apply_kept_frames(from, kept, _, _) {
+  claim before changes.apply_kept_frames(from, kept, _, _) {
     from.path == store_path and any open_log(_, stored) returned _ { kept == stored.kept }
   }
 
-  turn = wait_to_change(store_path)
+  make_change(store_path, :restore(withdrawal))?.updated
+}
+
+// Each of the three above claims this, so what `make_change` claims is true of each as a whole.
+spec fn makes_one_change(has_succeeded: Bool) -> Bool {
+  make_change.calls.size <= 1 and (if has_succeeded { make_change returned _ })
+}
+
+// Takes the steps that every change shares. Returns none if there was nothing to save.
+fn make_change(
+  store_path: Path,
+  change: Change,
+  checkpoint_bytes: Size = default_checkpoint_bytes,
+) -> Counts? {
+  claim if succeeds { commit returned _ }
+  claim commit.calls.size <= 1 and wal.write.calls.size <= 1
+
+  // What's stored is read once, after the wait for a turn.
+  claim open_log.calls.size <= 1
+  claim before open_log(_, into) { into == State.new() and turns.wait_to_write returned _ }
+
+  // It only cuts off frames that the log doesn't count, and does that before it adds any.
+  claim before make_room(_, _, counted, _) {
+    any open_log(_, stored) returned _ { counted == stored.kept }
+  }
+
+  claim before Change.write_frames(_, _, _) { make_room returned _ }
+
+  turn = wait_for_turn(store_path, change)
 
   // allow(bypassed-provider): the other file ports are only used through `turn.folder`.
   with Disk, FileInfo = turn {
     var state = State.new()
     var log = open_log(turn, edit state)
-    log = make_room(turn, log, state.kept, spares_damage: true)
-    if not state.withdrawals.has(withdrawal) {
-      // A restore that was killed may have lifted it, and a power loss mustn't undo that now.
+    log = make_room(turn, log, state.kept, spares_damage: change is not :upload(_))
+    log.writer.set_checkpoint_size(checkpoint_bytes)
+    if not change.has_anything_to_save(state) {
+      // A command that was killed may have made this change, and a power loss mustn't undo it now.
       commit(turn, log, none, state)
       return none
     }
 
-    // The frames are applied on top of the stored table, so no point can go back.
-    state.withdrawals.retain(other => other != withdrawal)
-    before = copy state.latest
-    _ = apply_kept_frames(turn, state.kept, state.withdrawals, edit state.latest)
-    commit(turn, log, records.encode_snapshot(state), state)
-    before.count_changes(state.latest)
+    state.kept = change.write_frames(turn, state)
+    (record, counts) = change.apply(turn, edit state)
+    commit(turn, log, record, state)
+    counts
   }
 }
 
-// Takes a change's turn, but fails without making anything if there's no store.
-fn wait_to_change(store_path: Path) -> HeldFolder {
+// Only an upload makes a store. Where there's none, the other changes fail without making anything.
+fn wait_for_turn(store_path: Path, change: Change) -> HeldFolder {
+  if change is :upload(_) {
+    io.make_folders(store_path)
+    return turns.wait_to_write(store_path)
+  }
+
   // The turn would make the gate, so without one, look first as a query does.
   if not turns.has_gate(store_path) {
     _look = turns.wait_to_read(store_path)
@@ -308,42 +237,6 @@ fn wait_to_change(store_path: Path) -> HeldFolder {
   turn = turns.wait_to_write(store_path)
   log_files.condition(store_path).fail_if_damaged_or_missing()
   turn
-}
-
-// Applies each kept frame that isn't set aside. The result, for proofs, is every frame that it
-// read.
-fn apply_kept_frames(
-  turn: HeldFolder,
-  kept: Extent,
-  in_force: [Withdrawal],
-  edit table: Latest,
-) -> ProofOnly<List<Frame>> {
-  claim before archive.open(from, extent) { from == turn.path and extent == kept }
-  claim if succeeds {
-    last archive.Reader.next_frame returned none and archive.Reader.next_frame never failed
-  }
-
-  claim if succeeds { has_just_the_frames_read(result) }
-  claim if succeeds { is_best_of(table, old table, result, in_force) }
-
-  var reader = archive.open(turn.path, kept), frames: ProofOnly<List<Frame>> = proof_only([])
-  while reader.next_frame() is some(frame) {
-    invariant is_best_of(table, old table, frames, in_force)
-
-    _ = admit(edit table, frame, in_force)
-    frames = proof_only(frames + [frame])
-  }
-
-  frames
-}
-
-spec fn has_just_the_frames_read(frames: [Frame]) -> Bool {
-  (every archive.Reader.next_frame(_) returned next {
-    if next is some(frame) { frames.has(frame) }
-  })
-    and every frame in frames {
-      any archive.Reader.next_frame(_) returned next { next == frame }
-    }
 }
 
 // Writes the record, if there is one, and then syncs the log and closes it. `state` is what the

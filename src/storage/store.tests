@@ -366,7 +366,7 @@ test "a withdrawal brings back a frame that was late, and outlasts a checkpoint"
 
   for _ in 0..10 {
     expect save("store", batch(6, "amps", "0.0"), checkpoint_bytes: 1)
-      == Saved { updated: 0, withdrawn: 1 }
+      == Counts { updated: 0, withdrawn: 1 }
     expect load("store").readings == table_of(5, "volts", "7.9").readings
   }
 }

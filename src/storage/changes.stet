@@ -1,0 +1,155 @@
+// What an upload, a withdrawal and a restore each do to the kept frames and to the state.
+pub module
+
+import ordering/latest { Frame, Latest }
+import ordering/withdrawals { Withdrawal, admit, is_best_of, is_set_aside }
+import ./archive { Extent }
+import ./batches { Batch }
+import ./held_folder { HeldFolder }
+import ./log_files { log_name }
+import ./records { State }
+
+internal type Change = upload(read Batch) | withdraw(Withdrawal) | restore(Withdrawal)
+
+// How many points a change updated, and how many of an upload's frames were set aside.
+pub data Counts { updated: Size = 0, withdrawn: Size = 0 }
+
+internal fn Change.has_anything_to_save(self, state: State) -> Bool {
+  match self {
+    :upload(batch) => batch.size() > 0
+    :withdraw(withdrawal) => not state.withdrawals.has(withdrawal)
+    :restore(withdrawal) => state.withdrawals.has(withdrawal)
+  }
+}
+
+// Writes any frames that the change adds, and returns the extent of them all, for the log to
+// record.
+internal fn Change.write_frames(self, turn: HeldFolder, state: State) -> Extent {
+  match self {
+    :upload(batch) => keep(turn, state, batch)
+    // An older store's values have to become frames first.
+    :withdraw(_) => if state.kept.size == 0 { keep(turn, state, Batch.new()) } else { state.kept }
+    :restore(_) => state.kept
+  }
+}
+
+// Adds the batch to the kept frames, and returns their extent for the log to record. Call
+// `make_room` first.
+fn keep(turn: HeldFolder, state: State, batch: Batch) -> Extent {
+  claim if succeeds {
+    last archive.append(into, _, added) returned extent
+      and into.path == turn.path
+      and identical(added, batch)
+      and extent == result
+  }
+
+  // The file is only begun again if the log counts nothing in it.
+  claim before archive.create(_, _) { state.kept.size == 0 }
+  claim before archive.cut(_, kept) { kept == state.kept }
+
+  {
+    // If there are readings but no frames, an older version made the store.
+    var kept = state.kept
+    if kept.size == 0 {
+      archive.create(turn, like: "{log_name}.0")
+      kept = archive.append(turn, kept, Batch.of_readings(state.latest))
+    }
+
+    archive.append(turn, kept, batch)
+  } catch e {
+    // No record has counted these frames, so they can go even if the log can't be synced.
+    archive.cut(turn, state.kept) catch _ {}
+    fail e
+  }
+}
+
+// Changes `state`, which already counts the change's frames. Returns the record for the log.
+internal fn Change.apply(self, turn: HeldFolder, edit state: State) -> (List<u8>, Counts) {
+  match self {
+    :upload(batch) => apply_upload(batch, edit state)
+    :withdraw(withdrawal) => apply_withdrawal(turn, withdrawal, edit state)
+    :restore(withdrawal) => apply_restore(turn, withdrawal, edit state)
+  }
+}
+
+fn apply_upload(batch: Batch, edit state: State) -> (List<u8>, Counts) {
+  (best, withdrawn) = sift(batch, state.withdrawals)
+  news = state.latest.news_in(best)
+  updated = state.latest.count_updates(news)
+  state.latest.merge(news)
+  (records.encode_upload(news, state.kept), Counts { updated, withdrawn })
+}
+
+fn apply_withdrawal(
+  turn: HeldFolder,
+  withdrawal: Withdrawal,
+  edit state: State,
+) -> (List<u8>, Counts) {
+  state.withdrawals.push(withdrawal)
+  before = replace(edit state.latest, Latest.new())
+  _ = apply_kept_frames(turn, state.kept, state.withdrawals, edit state.latest)
+  (records.encode_snapshot(state), Counts { updated: before.count_changes(state.latest) })
+}
+
+// The frames are applied on top of the stored table, so no point can go back.
+fn apply_restore(
+  turn: HeldFolder,
+  withdrawal: Withdrawal,
+  edit state: State,
+) -> (List<u8>, Counts) {
+  state.withdrawals.retain(other => other != withdrawal)
+  before = copy state.latest
+  _ = apply_kept_frames(turn, state.kept, state.withdrawals, edit state.latest)
+  (records.encode_snapshot(state), Counts { updated: before.count_changes(state.latest) })
+}
+
+// Returns each point's best reading in the frames that aren't set aside, and how many are.
+fn sift(batch: Batch, in_force: [Withdrawal]) -> (Latest, Size) {
+  claim is_best_of(result.0, Latest.new(), batch.frames, in_force)
+  claim result.1 == batch.frames.count(frame => is_set_aside(frame, in_force))
+
+  var best = Latest.new(), withdrawn: Size = 0
+  for at in 0..batch.size() {
+    invariant is_best_of(best, Latest.new(), batch.frames[..at], in_force)
+
+    if not admit(edit best, batch.frame_at(at), in_force) { withdrawn += 1 }
+  }
+
+  (best, withdrawn)
+}
+
+// Applies each kept frame that isn't set aside. The result, for proofs, is every frame that it
+// read.
+fn apply_kept_frames(
+  turn: HeldFolder,
+  kept: Extent,
+  in_force: [Withdrawal],
+  edit table: Latest,
+) -> ProofOnly<List<Frame>> {
+  claim before archive.open(from, extent) { from == turn.path and extent == kept }
+  claim if succeeds {
+    last archive.Reader.next_frame returned none and archive.Reader.next_frame never failed
+  }
+
+  claim if succeeds { has_just_the_frames_read(result) }
+  claim if succeeds { is_best_of(table, old table, result, in_force) }
+
+  var reader = archive.open(turn.path, kept), frames: ProofOnly<List<Frame>> = proof_only([])
+  while reader.next_frame() is some(frame) {
+    invariant is_best_of(table, old table, frames, in_force)
+
+    _ = admit(edit table, frame, in_force)
+    frames = proof_only(frames + [frame])
+  }
+
+  frames
+}
+
+spec fn has_just_the_frames_read(frames: [Frame]) -> Bool {
+  (every archive.Reader.next_frame(_) returned next {
+    if next is some(frame) { frames.has(frame) }
+  })
+    and every frame in frames {
+      any archive.Reader.next_frame(_) returned next { next == frame }
+    }
+}

@@ -14,6 +14,9 @@ internal type Change = upload(read Batch) | withdraw(Withdrawal) | restore(Withd
 // How many points a change updated, and how many of an upload's frames were set aside.
 pub data Counts { updated: Size = 0, withdrawn: Size = 0 }
 
+// What a change has for the log, and for its confirmation.
+internal data Update { record: List<u8>, counts: Counts }
+
 internal fn Change.has_anything_to_save(self, state: State) -> Bool {
   match self {
     :upload(batch) => batch.size() > 0
@@ -63,8 +66,8 @@ fn keep(turn: HeldFolder, state: State, batch: Batch) -> Extent {
   }
 }
 
-// Changes `state`, which already counts the change's frames. Returns the record for the log.
-internal fn Change.apply(self, turn: HeldFolder, edit state: State) -> (List<u8>, Counts) {
+// Changes `state`, which already counts the change's frames.
+internal fn Change.apply(self, turn: HeldFolder, edit state: State) -> Update {
   match self {
     :upload(batch) => apply_upload(batch, edit state)
     :withdraw(withdrawal) => apply_withdrawal(turn, withdrawal, edit state)
@@ -72,35 +75,33 @@ internal fn Change.apply(self, turn: HeldFolder, edit state: State) -> (List<u8>
   }
 }
 
-fn apply_upload(batch: Batch, edit state: State) -> (List<u8>, Counts) {
+fn apply_upload(batch: Batch, edit state: State) -> Update {
   (best, withdrawn) = sift(batch, state.withdrawals)
   news = state.latest.news_in(best)
   updated = state.latest.count_updates(news)
   state.latest.merge(news)
-  (records.encode_upload(news, state.kept), Counts { updated, withdrawn })
+  Update { record: records.encode_upload(news, state.kept), counts: Counts { updated, withdrawn } }
 }
 
-fn apply_withdrawal(
-  turn: HeldFolder,
-  withdrawal: Withdrawal,
-  edit state: State,
-) -> (List<u8>, Counts) {
+fn apply_withdrawal(turn: HeldFolder, withdrawal: Withdrawal, edit state: State) -> Update {
   state.withdrawals.push(withdrawal)
   before = replace(edit state.latest, Latest.new())
   _ = apply_kept_frames(turn, state.kept, state.withdrawals, edit state.latest)
-  (records.encode_snapshot(state), Counts { updated: before.count_changes(state.latest) })
+  Update {
+    record: records.encode_snapshot(state),
+    counts: Counts { updated: before.count_changes(state.latest) },
+  }
 }
 
 // The frames are applied on top of the stored table, so no point can go back.
-fn apply_restore(
-  turn: HeldFolder,
-  withdrawal: Withdrawal,
-  edit state: State,
-) -> (List<u8>, Counts) {
+fn apply_restore(turn: HeldFolder, withdrawal: Withdrawal, edit state: State) -> Update {
   state.withdrawals.retain(other => other != withdrawal)
   before = copy state.latest
   _ = apply_kept_frames(turn, state.kept, state.withdrawals, edit state.latest)
-  (records.encode_snapshot(state), Counts { updated: before.count_changes(state.latest) })
+  Update {
+    record: records.encode_snapshot(state),
+    counts: Counts { updated: before.count_changes(state.latest) },
+  }
 }
 
 // Returns each point's best reading in the frames that aren't set aside, and how many are.

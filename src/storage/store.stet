@@ -1,43 +1,22 @@
 // Keeps the table in a folder, as a write-ahead log, with the frames that it came from beside it.
 pub module
 
-import error
 import io
 import system { Disk }
-import tasks
 import unix { FileInfo }
 import ordering/latest { Latest, PointId, never_goes_back }
 import ordering/withdrawals { Withdrawal, is_best_of }
 import server/wal
 import ./archive { Extent }
 import ./batches { Batch }
-import ./changes { Change, Counts }
-import ./footprint { Peak }
+import ./changes { Change, Counts, Update }
 import ./held_folder { HeldFolder }
-import ./log_files { log_name }
+import ./log_files
+import ./log_writer { OpenLog, commit, open_log, reopen_log }
 import ./records { State }
 import ./turns
 
 const default_checkpoint_bytes = 4 << 20
-
-type OpenLog { writer: wal.Writer, peak: Peak }
-
-// Replays the log into `state`, and makes the log if there's none.
-fn open_log(turn: HeldFolder, edit state: State) -> OpenLog {
-  claim before wal.open_existing(_, _, _) {
-    log_files.condition(turn.path) returned :not_begun | :begun
-  }
-
-  log_files.condition(turn.path).fail_if_damaged()
-  var peak = Peak.new()
-  writer = wal.open_existing(turn.path, log_name, record => {
-    is_applied = records.replay(edit state, record)
-    peak.note(record, state)
-    is_applied
-  })
-
-  OpenLog { writer, peak }
-}
 
 // Frees the room of the frames that a failed upload left after those that the log counts.
 fn cut_leftovers(turn: HeldFolder, counted: Extent) {
@@ -61,7 +40,7 @@ fn make_room(turn: HeldFolder, take log: OpenLog, counted: Extent, spares_damage
   // After a crash the log copies itself as it's opened, and takes no record if that found no room.
   _ = take log.writer
   cut_leftovers(turn, counted)
-  OpenLog { writer: wal.open_existing(turn.path, log_name, _ => true), peak: log.peak }
+  reopen_log(turn, log.peak)
 }
 
 // Whether `news` has each reading in `after` that differs from the one in `before`, and no other.
@@ -200,6 +179,15 @@ fn make_change(
 
   claim before Change.write_frames(_, _, _) { make_room returned _ }
 
+  // After a failed commit, it goes by what the log then counts.
+  claim before archive.cut(_, kept) {
+    if commit called {
+      last log_files.replay returned logged
+        and kept == logged.kept
+        and log_files.are_synced(store_path)
+    }
+  }
+
   turn = wait_for_turn(store_path, change)
 
   // allow(bypassed-provider): the other file ports are only used through `turn.folder`.
@@ -208,16 +196,23 @@ fn make_change(
     var log = open_log(turn, edit state)
     log = make_room(turn, log, state.kept, spares_damage: change is not :upload(_))
     log.writer.set_checkpoint_size(checkpoint_bytes)
-    if not change.has_anything_to_save(state) {
-      // A command that was killed may have made this change, and a power loss mustn't undo it now.
-      commit(turn, log, none, state)
-      return none
+
+    var update: Update? = none
+    if change.has_anything_to_save(state) {
+      state.kept = change.write_frames(turn, state)
+      update = change.apply(turn, edit state)
     }
 
-    state.kept = change.write_frames(turn, state)
-    (record, counts) = change.apply(turn, edit state)
-    commit(turn, log, record, state)
-    counts
+    // The log is synced even with nothing to save. A command that was killed may have made this
+    // very change, and a power loss mustn't undo that now.
+    commit(turn, log, update?.record, state) catch e {
+      // The record may have reached the log all the same, so only the log can say what counts now.
+      // If this fails too, the next change frees the room.
+      cut_leftovers(turn, log_files.replay(turn.path).kept) catch _ {}
+      fail e
+    }
+
+    update?.counts
   }
 }
 
@@ -237,68 +232,4 @@ fn wait_for_turn(store_path: Path, change: Change) -> HeldFolder {
   turn = turns.wait_to_write(store_path)
   log_files.condition(store_path).fail_if_damaged_or_missing()
   turn
-}
-
-// Writes the record, if there is one, and then syncs the log and closes it. `state` is what the
-// log holds with that record.
-fn commit(turn: HeldFolder, take log: OpenLog, record: [u8]?, state: State) {
-  // It only succeeds once the record has been written, and the log has then been synced.
-  claim if succeeds { wal.wait_synced returned true }
-  claim if succeeds and record is not none { wal.write returned _ }
-  claim before wal.write(_) { wal.wait_synced never called and wal.last_seq never called }
-  claim before wal.wait_synced(seq) { wal.last_seq returned seq }
-
-  claim wal.write.calls.size <= 1
-  claim before wal.write(written) { record == written }
-
-  // A checkpoint takes the place of the whole log, so it has the whole state.
-  claim before wal.Checkpoint.put(_, snapshot) { records.is_snapshot(snapshot, state) }
-
-  // After a failure, it only cuts off frames that the log then doesn't count.
-  claim before archive.cut(_, kept) {
-    last log_files.replay returned logged
-      and kept == logged.kept
-      and log_files.are_synced(turn.path)
-  }
-
-  {
-    // The change would be safe in the moved store, but missing from the one that's now in use.
-    turn.fail_if_moved()
-    has_shrunk = log.peak.is_far_above(state)
-
-    // A BlockingLog would be shorter, but it's never closed. Closing notes the log's length,
-    // without which damage to the last confirmed change would pass for a torn write, and be
-    // dropped.
-    with wal.Wal = edit log.writer {
-      if record is some(encoded) { _ = wal.write(encoded) }
-      (is_durable, _) = tasks.race(() => sync_and_checkpoint(has_shrunk), () => run_writer(state))
-      if not is_durable { fail error.other("the disk didn't confirm the write") }
-    }
-  } catch e {
-    // The record may have reached the log all the same, so only the log can say what counts now.
-    // If this fails too, the next change frees the room.
-    cut_leftovers(turn, log_files.replay(turn.path).kept) catch _ {}
-    fail e
-  }
-}
-
-// Returns whether the whole log is on the disk. That includes the records that were replayed, since
-// a command with nothing to write is confirmed on the strength of those.
-fn sync_and_checkpoint(has_shrunk: Bool) -> Bool {
-  if not wal.wait_synced(wal.last_seq()) { return false }
-
-  // The writer would abandon a checkpoint when it's canceled, so wait for one. If that fails, the
-  // change is still safe in the log, and a later one tries again.
-  if has_shrunk or wal.is_checkpoint_due() { _ = wal.checkpoint_now() }
-  true
-}
-
-// Syncs the log and makes its checkpoints until it's canceled, and then closes it.
-fn run_writer(state: State) {
-  wal.run_writer(checkpoint => {
-    claim wal.Checkpoint.put called
-
-    checkpoint.put(records.encode_snapshot(state))
-    true
-  }, records.is_readable)
 }

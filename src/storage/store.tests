@@ -1,5 +1,7 @@
+import error
 import file_details
 import system { FakeDisk }
+import tasks
 import ordering/latest { Frame, PointId }
 import ordering/readings { Count, Name, OnboardTime }
 import server/scenarios {
@@ -7,7 +9,7 @@ import server/scenarios {
 }
 import ./fixtures { on_host, unpack_older_store }
 import ./generations
-import ./log_files { log_file, note_file }
+import ./log_files { log_file, log_name, note_file }
 import ./queries { load }
 
 fn frame(seconds: Count, point: Name, value: Text?) -> Frame {

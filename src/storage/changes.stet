@@ -36,8 +36,7 @@ internal fn Change.write_frames(self, turn: HeldFolder, state: State) -> Extent 
   }
 }
 
-// Adds the batch to the kept frames, and returns their extent for the log to record. Call
-// `make_room` first.
+// Adds the batch to the kept frames, and returns their extent for the log to record.
 fn keep(turn: HeldFolder, state: State, batch: Batch) -> Extent {
   claim if succeeds {
     last archive.append(into, _, added) returned extent
@@ -48,22 +47,15 @@ fn keep(turn: HeldFolder, state: State, batch: Batch) -> Extent {
 
   // The file is only begun again if the log counts nothing in it.
   claim before archive.create(_, _) { state.kept.size == 0 }
-  claim before archive.cut(_, kept) { kept == state.kept }
 
-  {
-    // If there are readings but no frames, an older version made the store.
-    var kept = state.kept
-    if kept.size == 0 {
-      archive.create(turn, like: "{log_name}.0")
-      kept = archive.append(turn, kept, Batch.of_readings(state.latest))
-    }
-
-    archive.append(turn, kept, batch)
-  } catch e {
-    // No record has counted these frames, so they can go even if the log can't be synced.
-    archive.cut(turn, state.kept) catch _ {}
-    fail e
+  // If there are readings but no frames, an older version made the store.
+  var kept = state.kept
+  if kept.size == 0 {
+    archive.create(turn, like: "{log_name}.0")
+    kept = archive.append(turn, kept, Batch.of_readings(state.latest))
   }
+
+  archive.append(turn, kept, batch)
 }
 
 // Changes `state`, which already counts the change's frames.

@@ -7,41 +7,17 @@ import unix { FileInfo }
 import ordering/latest { Latest, PointId, never_goes_back }
 import ordering/withdrawals { Withdrawal, is_best_of }
 import server/wal
-import ./archive { Extent }
+import ./archive
 import ./batches { Batch }
 import ./changes { Change, Counts, Update }
 import ./held_folder { HeldFolder }
 import ./log_files
-import ./log_writer { OpenLog, commit, open_log, reopen_log }
+import ./log_writer { commit, open_log }
 import ./records { State }
+import ./room
 import ./turns
 
 const default_checkpoint_bytes = 4 << 20
-
-// Frees the room of the frames that a failed upload left after those that the log counts.
-fn cut_leftovers(turn: HeldFolder, counted: Extent) {
-  // A power loss mustn't bring back a record that counts them.
-  claim before archive.cut(from, kept) {
-    from.path == turn.path and kept == counted and log_files.are_synced(turn.path)
-  }
-
-  log_files.sync(turn.path)
-  archive.cut(turn, counted)
-}
-
-// Frees any room that an earlier command left taken, and returns the log to go on with. A command
-// that damaged frames would refuse has to change nothing, so it passes `spares_damage`.
-fn make_room(turn: HeldFolder, take log: OpenLog, counted: Extent, spares_damage: Bool) -> OpenLog {
-  claim before archive.cut(_, kept) { kept == counted and log_files.are_synced(turn.path) }
-
-  if not archive.has_leftovers(turn.path, counted) { return log }
-  if spares_damage and not archive.is_intact(turn.path, counted) { return log }
-
-  // After a crash the log copies itself as it's opened, and takes no record if that found no room.
-  _ = take log.writer
-  cut_leftovers(turn, counted)
-  reopen_log(turn, log.peak)
-}
 
 // Whether `news` has each reading in `after` that differs from the one in `before`, and no other.
 spec fn is_news(news: Latest, before: Latest, after: Latest) -> Bool {
@@ -172,21 +148,24 @@ fn make_change(
   claim open_log.calls.size <= 1
   claim before open_log(_, into) { into == State.new() and turns.wait_to_write returned _ }
 
-  // It only cuts off frames that the log doesn't count, and does that before it adds any.
-  claim before make_room(_, _, counted, _) {
-    any open_log(_, stored) returned _ { counted == stored.kept }
-  }
-
-  claim before Change.write_frames(_, _, _) { make_room returned _ }
-
-  // After a failed commit, it goes by what the log then counts.
+  // It only cuts off frames that the log doesn't count. Once it has tried to commit, it has to read
+  // the log again to know which those are.
   claim before archive.cut(_, kept) {
     if commit called {
       last log_files.replay returned logged
         and kept == logged.kept
         and log_files.are_synced(store_path)
+    } else {
+      any open_log(_, stored) returned _ { kept == stored.kept }
     }
   }
+
+  claim never uses archive.cut except [
+    room.free_before,
+    room.free_after_failed_write,
+    room.free_after_failed_commit,
+  ]
+  claim before Change.write_frames(_, _, _) { room.free_before returned _ }
 
   turn = wait_for_turn(store_path, change)
 
@@ -194,21 +173,23 @@ fn make_change(
   with Disk, FileInfo = turn {
     var state = State.new()
     var log = open_log(turn, edit state)
-    log = make_room(turn, log, state.kept, spares_damage: change is not :upload(_))
+    log = room.free_before(change, turn, log, state.kept)
     log.writer.set_checkpoint_size(checkpoint_bytes)
 
     var update: Update? = none
     if change.has_anything_to_save(state) {
-      state.kept = change.write_frames(turn, state)
+      state.kept = change.write_frames(turn, state) catch e {
+        room.free_after_failed_write(turn, state.kept)
+        fail e
+      }
+
       update = change.apply(turn, edit state)
     }
 
     // The log is synced even with nothing to save. A command that was killed may have made this
     // very change, and a power loss mustn't undo that now.
     commit(turn, log, update?.record, state) catch e {
-      // The record may have reached the log all the same, so only the log can say what counts now.
-      // If this fails too, the next change frees the room.
-      cut_leftovers(turn, log_files.replay(turn.path).kept) catch _ {}
+      room.free_after_failed_commit(turn)
       fail e
     }
 

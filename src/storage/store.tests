@@ -7,6 +7,7 @@ import ordering/readings { Count, Name, OnboardTime }
 import server/scenarios {
   check_all_or_nothing, check_concurrent, main_host, power_loss, run_command,
 }
+import ./archive { Extent }
 import ./fixtures { on_host, unpack_older_store }
 import ./generations
 import ./log_files { log_file, log_name, note_file }

@@ -25,37 +25,34 @@ internal fn Change.has_anything_to_save(self, state: State) -> Bool {
   }
 }
 
-// Writes any frames that the change adds, and returns the extent of them all, for the log to
-// record.
+// Writes any frames that the change adds. Returns the extent of all the frames, for its record.
 internal fn Change.write_frames(self, turn: HeldFolder, state: State) -> Extent {
-  match self {
-    :upload(batch) => keep(turn, state, batch)
-    // An older store's values have to become frames first.
-    :withdraw(_) => if state.kept.size == 0 { keep(turn, state, Batch.new()) } else { state.kept }
-    :restore(_) => state.kept
-  }
-}
-
-// Adds the batch to the kept frames, and returns their extent for the log to record.
-fn keep(turn: HeldFolder, state: State, batch: Batch) -> Extent {
-  claim if succeeds {
+  claim if succeeds and self is :upload(batch) {
     last archive.append(into, _, added) returned extent
       and into.path == turn.path
       and identical(added, batch)
       and extent == result
   }
 
+  match self {
+    :upload(batch) => archive.append(turn, ensure_archive(turn, state), batch)
+    :withdraw(_) => ensure_archive(turn, state)
+    :restore(_) => state.kept
+  }
+}
+
+// Begins the file of kept frames if the store has none, and returns their extent. An older version
+// kept only the table, so each of its values becomes a frame. A new store's table is empty.
+fn ensure_archive(turn: HeldFolder, state: State) -> Extent {
   // The file is only begun again if the log counts nothing in it.
   claim before archive.create(_, _) { state.kept.size == 0 }
-
-  // If there are readings but no frames, an older version made the store.
-  var kept = state.kept
-  if kept.size == 0 {
-    archive.create(turn, like: "{log_name}.0")
-    kept = archive.append(turn, kept, Batch.of_readings(state.latest))
+  claim if succeeds and state.kept.size == 0 {
+    last archive.append(into, _, _) returned extent and into.path == turn.path and extent == result
   }
 
-  archive.append(turn, kept, batch)
+  if state.has_kept_frames() { return state.kept }
+  archive.create(turn, like: "{log_name}.0")
+  archive.append(turn, state.kept, Batch.of_readings(state.latest))
 }
 
 // Changes `state`, which already counts the change's frames.

@@ -13,6 +13,9 @@ internal fn State.new() -> State {
   State { latest: Latest.new(), withdrawals: [], kept: Extent {} }
 }
 
+// This is false until a frame is uploaded, and in a store from before frames were kept.
+internal fn State.has_kept_frames(self) -> Bool { @kept.size > 0 }
+
 // Older versions only wrote `readings`.
 data Record {
   readings: Map<PointId, Reading>,

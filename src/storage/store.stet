@@ -1,4 +1,5 @@
-// Keeps the table in a folder, as a write-ahead log, with the frames that it came from beside it.
+// Makes changes to a store. That's a folder with the table in a write-ahead log, and the frames
+// that it came from beside it.
 pub module
 
 import io
@@ -50,7 +51,7 @@ pub fn save(
   claim before commit(_, _, record, after) {
     any open_log(_, stored) returned _ {
       if record is some(encoded) {
-        (any changes.keep(_, _, added) returned extent {
+        (any archive.append(_, _, added) returned extent {
           identical(added, batch) and extent == after.kept
         })
           and any news: Latest {
@@ -79,11 +80,8 @@ pub fn withdraw(store_path: Path, withdrawal: Withdrawal) -> Size {
         record is some(encoded)
           and records.is_snapshot(encoded, after)
           and after.withdrawals == stored.withdrawals + [withdrawal]
-          and (if stored.kept.size == 0 {
-            last changes.keep returned extent and extent == after.kept
-          } else {
-            after.kept == stored.kept
-          })
+          and (last changes.ensure_archive returned extent and extent == after.kept)
+          and (if stored.kept.size > 0 { after.kept == stored.kept })
           and any changes.apply_kept_frames(from, kept, _, _) returned frames {
             from.path == store_path
               and kept == after.kept

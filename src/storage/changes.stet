@@ -73,6 +73,8 @@ fn apply_upload(batch: Batch, edit state: State) -> Update {
 }
 
 fn apply_withdrawal(turn: HeldFolder, withdrawal: Withdrawal, edit state: State) -> Update {
+  claim state.withdrawals == old state.withdrawals + [withdrawal]
+
   state.withdrawals.push(withdrawal)
   before = replace(edit state.latest, Latest.new())
   _ = apply_kept_frames(turn, state.kept, state.withdrawals, edit state.latest)

@@ -197,6 +197,8 @@ fn make_change(
 
 // Only an upload makes a store. Where there's none, the other changes fail without making anything.
 fn wait_for_turn(store_path: Path, change: Change) -> HeldFolder {
+  claim if succeeds { result.path == store_path }
+
   if change is :upload(_) {
     io.make_folders(store_path)
     return turns.wait_to_write(store_path)

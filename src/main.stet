@@ -4,11 +4,11 @@ import io
 import system
 import decoding/frames
 import ordering/latest { Frame, PointId }
-import ordering/readings { Name }
 import ordering/withdrawals { Withdrawal }
 import storage/batches { Batch }
 import storage/queries
 import storage/store
+import ./arguments { InvalidName, unescape_query_name, unescape_withdrawal }
 import ./report
 
 // Keeps the latest known value of each telemetry point in satellites' beacon frames.
@@ -149,34 +149,6 @@ fn upload(store_path: Path, files: [cli.FileOrDash]) -> Text {
   "{confirmation}\n"
 }
 
-// In an argument, bytes that aren't UTF-8 are escaped, and so are the escapes themselves.
-fn unescape(argument: Str) -> Text? { system.raw_name_bytes(argument).into_text() }
-
-// The limit is tested here, since a name's escapes are longer than the name.
-fn option_name(option: Str, argument: Name?) -> Name? {
-  name = unescape(try argument)
-    else fail Failure { problem: :invalid_name, message: "a name must be UTF-8" }
-  if name.size > 200 {
-    fail Failure {
-      problem: :invalid_name,
-      message: "{option}: can't be longer than 200 bytes (see --help)",
-    }
-  }
-
-  Name(name)
-}
-
-fn as_typed(options: Withdrawal) -> Withdrawal {
-  Withdrawal {
-    ..options,
-    satellite: option_name("--satellite", options.satellite),
-    station: option_name("--station", options.station),
-  }
-}
-
-// One that isn't UTF-8 is left as it is, to be reported as unknown.
-fn query_name(argument: Str) -> Text { unescape(argument) else Text(argument) }
-
 fn withdraw(store_path: Path, withdrawal: Withdrawal) -> Text {
   claim if succeeds {
     any store.withdraw(from, saved) returned _ { from == store_path and saved == withdrawal }
@@ -245,17 +217,20 @@ fn run(options: Options) {
       and (if options.command is :restore(_) { restore returned _ })
   }
 
+  // A withdrawal's names keep to the same rule as a new frame's.
+  claim before store.withdraw(_, saved) { saved.has_allowed_names() }
+  claim before store.restore(_, lifted) { lifted.has_allowed_names() }
+
   store_path = options.store.path()
   output = match options.command {
     :upload(files) => upload(store_path, files)
-    :latest(satellite, points) => query(
-      store_path,
-      satellite.map(name => query_name(name)),
-      points.map(name => query_name(name)),
-    )
-    :withdraw(selection) => withdraw(store_path, as_typed(selection))
-    :restore(selection) => restore(store_path, as_typed(selection))
+    :latest(satellite, points) =>
+      query(store_path, satellite.map(unescape_query_name), points.map(unescape_query_name))
+    :withdraw(selection) => withdraw(store_path, unescape_withdrawal(selection))
+    :restore(selection) => restore(store_path, unescape_withdrawal(selection))
     :withdrawals => list_withdrawals(store_path)
+  } catch InvalidName(e) {
+    fail Failure { problem: :invalid_name, message: e.message }
   }
 
   io.write_stdout(output) catch e {

@@ -15,7 +15,7 @@ pub data Frame {
 }
 
 // The rule that `NewName` enforces, written again for claims so that one slip can't change both.
-spec fn is_allowed_name(name: Name) -> Bool { name.size <= 200 and not name.bytes.has(0) }
+internal spec fn is_allowed_name(name: Name) -> Bool { name.size <= 200 and not name.bytes.has(0) }
 
 // This is true of every new frame, but may not be of one that an older version saved.
 pub spec fn Frame.has_allowed_names(self) -> Bool {

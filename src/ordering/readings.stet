@@ -4,8 +4,8 @@ pub module
 // A satellite's, a station's or a point's name.
 pub type Name = Text where not it.is_empty(), "can't be empty"
 
-// A name in a new frame. Stored names are only `Name`s, since a store may be older than these
-// rules.
+// A name in a new frame or withdrawal. Stored names are only `Name`s, since a store may be older
+// than these rules.
 pub type NewName = Name
   where not it.bytes.has(0), "can't have a NUL in it",
     it.size <= 200, "can't be longer than 200 bytes"

@@ -1,7 +1,7 @@
 // Which frames an operator has set aside.
 pub module
 
-import ./latest { Frame, Latest, PointId, covers, winner }
+import ./latest { Frame, Latest, PointId, covers, is_allowed_name, winner }
 import ./readings { Count, Name }
 
 // It matches each frame that fits all of the fields that are given.
@@ -21,6 +21,11 @@ pub data Withdrawal {
 fn is_in_order(from: Moment?, until: Moment?) -> Bool {
   (some(start), some(end)) = (from, until) else return true
   start < end
+}
+
+pub spec fn Withdrawal.has_allowed_names(self) -> Bool {
+  (if @satellite is some(name) { is_allowed_name(name) })
+    and (if @station is some(name) { is_allowed_name(name) })
 }
 
 pub fn Withdrawal.matches(self, frame: Frame) -> Bool {

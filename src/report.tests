@@ -65,7 +65,7 @@ test "a row can be read back exactly, and hides nothing" (
   expect_exact_row(id, spell(value), spell(station))
 }
 
-test "so can a row of any text at all" (id: PointId, value: Text, station: Name) {
+test "a row of any text at all can be read back exactly" (id: PointId, value: Text, station: Name) {
   expect_exact_row(id, value, station)
 }
 

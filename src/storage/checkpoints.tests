@@ -32,7 +32,7 @@ fn withdrawing_tool() -> u8 {
 // checkpoints has to start small.
 fn start_small_store(in_file: Int) { on_host(() => make_store_in_file(in_file)) }
 
-test "the tool for these tests does make a checkpoint" with scenarios {
+test "an upload by checkpointing_tool makes a checkpoint" with scenarios {
   scenarios.run(checkpointing_tool, autostart: false, () => {
     start_small_store(each(0, 1))
     expect run_command("volts").stderr.contains("the log was rewritten")

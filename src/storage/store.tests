@@ -159,7 +159,7 @@ test "a withdrawal or a restore that needs lost or damaged frames changes no fil
   expect withdraw("store", in_force) == 0 and restore("store", second_six) is none
 }
 
-test "nor does it cut off the end of frames that damage has made longer" {
+test "a refused withdrawal or restore doesn't cut off kept frames that damage has made longer" {
   _ = save("store", batch(5, "volts", "7.9"))
   in_force = Withdrawal { satellite: "cube" }
   _ = withdraw("store", in_force)

@@ -1,28 +1,17 @@
 #!/usr/bin/env python3
 """Swaps the store after each file that a command opens, and checks that neither store is harmed.
 
-It runs the built program, $PROGRAM, in an empty folder. A simulation can't pause a command inside
-the log's own steps, such as the one that writes telemetry.end, so this has strace stop it.
+A simulation can't pause a command inside the log's own steps, such as the one that writes
+telemetry.end, so this has strace stop it.
 """
 import itertools
-import json
 import os
 import shutil
 import signal
 import subprocess
 import sys
 
-PROGRAM = os.environ["PROGRAM"]
-
-
-def frame(station, seconds):
-    heard = dict(station=station, heard_at="2027-01-07T08:00:00Z")
-    return json.dumps(dict(satellite="cube", reboots=1, seconds=seconds, points={"v": seconds}) | heard)
-
-
-def beacon(store, *arguments, stdin=""):
-    command = [PROGRAM, "--store", store, *arguments]
-    return subprocess.run(command, input=stdin, check=True, stdout=subprocess.PIPE, text=True).stdout
+from helpers import beacon, command_line, frame, write_pass
 
 
 def copy(source, target):
@@ -33,20 +22,20 @@ def copy(source, target):
 def contents(store):
     """What the store shows, and what its kept frames give when the table is made again."""
     commands = ["latest", "withdrawals", "withdraw --station nobody", "latest"]
-    return [beacon(store, *command.split()) for command in commands]
+    return [beacon(*command.split(), store=store).stdout for command in commands]
 
 
 def before_and_after(store, command):
     copy(store, "before")
     copy(store, "after")
-    beacon("after", *command)
+    beacon(*command, store="after")
     return contents("before"), contents("after")
 
 
 def run_with_swap(path, command, opens):
     """Returns the exit code, or None if the command opens fewer files than that."""
     stop = ["-e", "trace=openat2", "-e", f"inject=openat2:signal=STOP:when={opens}"]
-    traced = ["strace", *stop, PROGRAM, "--store", path, *command]
+    traced = ["strace", *stop, *command_line(*command, store=path)]
     pipes = dict(stdout=subprocess.DEVNULL, stderr=subprocess.PIPE, text=True)
     with subprocess.Popen(traced, process_group=0, **pipes) as process:
         if not any("stopped by SIGSTOP" in line for line in process.stderr):
@@ -67,12 +56,11 @@ if not shutil.which("strace") or subprocess.run(["strace", "-o", "trace", "true"
 
 for store, station, uploads in [("long", "oslo", 8), ("short", "perth", 1)]:
     for seconds in range(uploads):
-        beacon(store, "upload", stdin=frame(station, seconds))
-    beacon(store, "withdraw", "--station", "lima")
-    beacon(store, "upload", stdin=frame("lima", 50))
+        beacon("upload", store=store, stdin=frame({"v": seconds}, seconds=seconds, station=station))
+    beacon("withdraw", "--station", "lima", store=store)
+    beacon("upload", store=store, stdin=frame({"v": 50}, seconds=50, station="lima"))
 
-with open("pass", "w") as out:
-    out.write(frame("quito", 20))
+write_pass("pass", [frame({"v": 20}, seconds=20, station="quito")])
 
 spellings = itertools.cycle(["data", "./data/", os.path.abspath("data"), "long/../data"])
 changes = ["upload pass", "withdraw --satellite cube", "restore --station lima"]

@@ -1,16 +1,14 @@
 #!/usr/bin/env python3
 """Checks that a stream of queries can't keep an upload waiting, nor a stream of uploads a query.
 
-It runs the built program, $PROGRAM, in an empty folder. The store is large, so that commands overlap.
+The store is large, so that commands overlap.
 """
 import itertools
-import json
-import os
-import subprocess
 import threading
 from concurrent.futures import ThreadPoolExecutor
 
-BEACON = [os.environ["PROGRAM"], "--store", "store"]
+from helpers import beacon, frame
+
 SATELLITES, POINTS, LOOPS = 1_000, 100, 8
 
 # A wait is measured in the other commands that finish during it, which a slow machine doesn't raise.
@@ -19,14 +17,12 @@ clock = itertools.count()
 
 
 def upload(satellites=1):
-    frame = dict(reboots=1, seconds=next(clock), station="oslo", heard_at="2027-01-07T08:00:00Z")
-    frame["points"] = {f"p{n}": n for n in range(POINTS)}
-    lines = "\n".join(json.dumps(frame | dict(satellite=f"sat{n}")) for n in range(satellites))
-    subprocess.run(BEACON + ["upload"], check=True, input=lines, text=True, stdout=subprocess.DEVNULL)
+    seconds, points = next(clock), {f"p{n}": n for n in range(POINTS)}
+    beacon("upload", stdin="".join(frame(points, f"sat{n}", seconds=seconds) for n in range(satellites)))
 
 
 def query():
-    subprocess.run(BEACON + ["latest", "sat0"], check=True, stdout=subprocess.DEVNULL)
+    beacon("latest", "sat0")
 
 
 def check_gets_a_turn(command, rival):

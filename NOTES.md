@@ -26,12 +26,8 @@ A *change* is an upload, a withdrawal or a restore.
 8. No command's memory grows with the frames that are already kept, even those that are withdrawn.
 
 ## Other rules
-- A duplicate is the same frame from the same station, heard at the same time. Another station's
-  copy never changes a value, but the credit goes to the station that heard it first, and then to
-  the first by name. A station whose clock is far behind therefore takes the credit.
-- If two frames have the same reboot count and second, and disagree, the value whose JSON text sorts
-  first is kept, and any value is kept over a null. That depends on no upload order and no ground
-  clock.
+- Another station's copy of a frame never changes a value. If it takes the credit, the point counts
+  as updated. Of stations that heard a frame at the same time, the first by name is credited.
 - `reboots` and `seconds` are whole numbers from 0 up. A fraction of a second is refused.
 - `heard_at` is RFC 3339 with a time zone. It's kept to the microsecond, and shown in UTC.
 - Names can't be empty, and are compared exactly, so `Cube` and `cube` are two satellites. A name
@@ -42,17 +38,15 @@ A *change* is an upload, a withdrawal or a restore.
   query can give a long name, though a withdrawal can't.
 - A value is kept as it was written, so `7.9` and `7.90` differ. A point's kind of value may change.
 - A value of NaN or Infinity, or a point that's named twice in a frame, is refused.
-- A null for a point that has no value isn't counted, but it still keeps older values from showing,
-  even those that are uploaded later.
+- A null for a point that has no value still keeps older values from showing, even those that are
+  uploaded later.
 - Blank lines and a frame's unknown fields are skipped.
 - An upload stops at its first invalid frame, and names the file and the line.
-- A point counts as updated if anything in its row changed, even just the station that's credited.
-  One that has no row before or after doesn't count.
 - Every frame is kept, in telemetry.frames, even a duplicate or one with no points. Nothing lists or
   erases them.
-- An upload that saves nothing gives its frames' room back before it exits. If it's killed, or the
-  disk refuses that too, the next upload, withdrawal or restore does, even one that changes nothing.
-  But a withdrawal or a restore frees no room when the kept frames are damaged.
+- An upload that fails for any reason gives its frames' room back. If the disk refuses that too, the
+  next change does, even one with nothing to save. But a withdrawal or a restore frees no room when
+  the kept frames are damaged.
 - A first upload that fails leaves an empty store, or none if it hadn't yet made the log.
 - A withdrawal or a restore never makes a store, so one that's given a mistyped folder exits 3.
 - After a power loss, or a kill while a record is written, the next change needs room for a copy of
@@ -61,10 +55,7 @@ A *change* is an upload, a withdrawal or a restore.
 - A withdrawal with an option that's given twice is refused, and so is a restore.
 - Withdrawals are never merged. A restore lifts just one, and its frames stay set aside if another
   matches them.
-- A new withdrawal or a restore needs every kept frame, so damage to any of them refuses it.
-  Repeating a withdrawal needs none, and nor does a query.
-- An upload is refused as damaged if telemetry.frames is missing or too short. It doesn't read the
-  kept frames, so it doesn't notice other damage to them.
+- Damage to the kept frames doesn't stop a repeated withdrawal, or an upload with no frames.
 - Once this version has saved anything in a store, versions from before withdrawals refuse to open
   it. One from before nulls refuses any command that has to read a null, and never shows one.
 - A query's rows are sorted by satellite and point.
@@ -86,18 +77,11 @@ A *change* is an upload, a withdrawal or a restore.
 - A change that leaves the table at under half its size, and about a megabyte smaller, ends with a
   checkpoint, and says that the log was rewritten. If that fails, the change is still confirmed. The
   next change tries again, even one that changes nothing, and until then commands are slower.
-- telemetry.end notes how long the log is, except after a change that ends with a checkpoint. If a
-  copy cuts the log short and also loses that note, the store can open without its last uploads, as
-  after a crash. If the log, the note and the kept frames are all gone, an upload starts a new log,
-  and says so. So check each copy.
+- telemetry.end notes how long the log is, except after a change that ends with a checkpoint. If the
+  log, the note and the kept frames are all gone, an upload starts a new log, and says so.
 - If a store is moved or replaced while a change runs or waits for its turn, the change fails, and
   says so. If it had already begun to write its record, it's confirmed, and is in the moved store.
-- The store's files start out private to the user who made them. A query only needs to read them,
-  but it's refused if the disk won't sync them. telemetry.frames starts with the log's permissions.
-- Freeing room trusts the log. So in a copy whose log has lost its last uploads unnoticed, the first
-  change of any kind erases their frames.
+- The store's files start out private to the user who made them, and a query only needs to read
+  them. telemetry.frames starts with the log's permissions.
 - A change makes an empty folder, gate, in the store. A query that may not read and search it is
   still answered, but doesn't give way to a waiting change, so rule 4 doesn't cover it.
-- A turn has no time limit, so a command that's suspended in its turn, or while it waits for one,
-  can hold up the others until it's resumed or killed. They say that they're waiting after 10 to 20
-  seconds.
